@@ -1,0 +1,16 @@
+# Notes
+
+## Open questions
+The spec is a short brief, so these were decided without the owner.
+- **Is the last piece of a frame padded too?** Taken as yes, as in SCTP, since a plan that counts the padding is safe for formats that leave it out. If the capacity isn't a multiple of the alignment, its last few bytes are never used, and an item that needs them is reported.
+- **Is "too small" a ban or a preference?** Taken as a preference. An item that can only be sent with a small fragment is still sent, since it does fit.
+- **Does an item that can never fit hold up its stream?** `pack` fails and plans nothing. `pack_what_fits` leaves the item out and carries on with the rest of its stream.
+
+## Rules that must always hold
+1. Every byte of my item is sent exactly once, and its fragments come in order.
+2. An item never starts before the earlier items of its stream have finished.
+3. No frame overflows, counting headers and padding, and every piece is aligned.
+4. My item is only split where I said that it may be.
+5. An item is left out only if it can never fit, and then I'm told.
+6. Every byte of every frame is counted once, as payload, overhead or unused space.
+7. My item gets no more small fragments than its split points force on it.
