@@ -1,0 +1,47 @@
+// A frame while it's being planned. Its pieces get their offsets only once they're all settled.
+import ../framefill { Format, Frame, Piece, Usage }
+import ../rules
+
+// The bytes of an item from start up to end.
+pub data Part { item: Size, start: Size, end: Size } where start <= end
+
+pub fn Part.size(self) -> Size { @end - @start }
+
+pub type Draft { pub readonly format: Format, pub readonly parts: List<Part>, free: Size }
+  claim @free % @format.alignment == 0
+  claim @parts.sum(part => rules.padded_size(@format, part.size())) + @free == @format.usable_size()
+
+pub fn Draft.new(format: Format) -> Draft {
+  Draft { format, parts: [], free: format.usable_size() }
+}
+
+// The most payload that one more piece could carry. It's negative if not even a header fits.
+pub fn Draft.room(self) -> Int { @free - @format.header_size }
+
+pub fn Draft.add(edit self, part: Part) {
+  proved require part.size() <= @room()
+
+  @parts.push(part)
+  @free -= @format.footprint(part.size())
+}
+
+pub fn Draft.lay_out(self) -> Frame {
+  claim rules.pieces_fit(@format, result.pieces, @format.capacity)
+  claim rules.is_accounted_for(@format, result)
+
+  var pieces = List<Piece>(), offset = 0, payload = 0
+  pieces.reserve(@parts.size)
+  for at, part in @parts {
+    invariant offset % @format.alignment == 0
+    invariant offset == @parts[..at].sum(done => rules.padded_size(@format, done.size()))
+    invariant rules.pieces_fit(@format, pieces, offset)
+
+    pieces.push(Piece { item: part.item, start: part.start, end: part.end, offset })
+    offset += @format.footprint(part.size())
+    payload += part.size()
+  }
+
+  headers = pieces.size * @format.header_size
+  padding = offset - headers - payload
+  Frame { pieces, usage: Usage { payload, headers, padding, unused: @format.capacity - offset } }
+}
