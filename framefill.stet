@@ -5,6 +5,8 @@
 
 pub module
 
+import ./planner/schedule
+
 pub type PositiveSize = Size where it >= 1
 
 // How frames are laid out. Each piece is a header, then its payload, then padding.
@@ -28,6 +30,8 @@ internal fn Format.footprint(self, payload: Size) -> Int {
   (@header_size + payload).round_up(@alignment)
 }
 
+pub data Item { size: Size }
+
 // A whole item or a fragment of one, and its place in a frame.
 pub data Piece {
   // The item's index in the list that was packed.
@@ -48,3 +52,60 @@ pub data Usage { payload: Int, headers: Int, padding: Int, unused: Int }
 pub fn Usage.overhead(self) -> Int { @headers + @padding }
 
 pub data Frame { pieces: List<Piece>, usage: Usage }
+
+pub data Plan { frames: List<Frame>, usage: Usage }
+
+// An item that can never fit, and why: its bytes from start up to end can't be split, and are more
+// than one piece can carry.
+pub data Misfit { item: Size, start: Size, end: Size }
+
+pub type PackError =
+  // Every item that can never fit, in the order that they were given.
+  | never_fit(List<Misfit>)
+  // The frames have more bytes in all than an Int can count.
+  | too_large
+
+PackError is Shown {
+  fn text(self) -> Text {
+    match self {
+      :never_fit(misfits) => misfits.map(misfit => misfit.text()).join("; ")
+      :too_large => "the plan has more bytes than an Int can count"
+    }
+  }
+}
+
+pub Misfit is Shown {
+  fn text(self) -> Text {
+    "item {@item} can never fit, as its bytes {@start}..{@end} can't be split and overflow a frame"
+  }
+}
+
+// Plans frames that carry all of the items. If any can never fit, it fails and reports each one.
+pub fn pack(format: Format, items: [Item]) -> Plan fails PackError {
+  (plan, misfits) = pack_what_fits(format, items)
+  if not misfits.is_empty() { fail :never_fit(misfits) }
+  plan
+}
+
+// Plans frames for the items that can fit, and returns the others beside the plan.
+pub fn pack_what_fits(format: Format, items: [Item]) -> (Plan, List<Misfit>) fails PackError {
+  var misfits = List<Misfit>()
+  for index, item in items {
+    if item.size > format.max_payload() {
+      misfits.push(Misfit { item: index, start: 0, end: item.size })
+    }
+  }
+
+  frames = schedule.fill_frames(format, items).map(draft => draft.lay_out())
+  if frames.size.checked_mul(format.capacity) is none { fail :too_large }
+  (Plan { usage: total_usage(frames), frames }, misfits)
+}
+
+fn total_usage(frames: [Frame]) -> Usage {
+  Usage {
+    payload: frames.sum(frame => frame.usage.payload),
+    headers: frames.sum(frame => frame.usage.headers),
+    padding: frames.sum(frame => frame.usage.padding),
+    unused: frames.sum(frame => frame.usage.unused),
+  }
+}
