@@ -5,6 +5,7 @@
 
 pub module
 
+import ./planner/cutter { Cutter, Limits }
 import ./planner/schedule
 
 pub type PositiveSize = Size where it >= 1
@@ -17,6 +18,9 @@ pub data Format {
   header_size: Size,
   // Each piece is padded to a multiple of this, so each header starts at a multiple of it.
   alignment: PositiveSize = 1,
+  // A fragment with less payload than this is small, and is only made if the item can't be sent
+  // with fewer small ones. If it's none, a fragment is small when it's shorter than its header.
+  min_fragment: Size? = none,
 }
 
 // The most payload that one piece can carry. It's negative if not even a header fits in a frame.
@@ -30,7 +34,10 @@ internal fn Format.footprint(self, payload: Size) -> Int {
   (@header_size + payload).round_up(@alignment)
 }
 
-pub data Item { size: Size }
+// Where an item may be split. A point is the number of the item's bytes that come before it.
+pub type Splits = nowhere | anywhere | multiples_of(PositiveSize)
+
+pub data Item { size: Size, splits: Splits = :nowhere }
 
 // A whole item or a fragment of one, and its place in a frame.
 pub data Piece {
@@ -89,14 +96,13 @@ pub fn pack(format: Format, items: [Item]) -> Plan fails PackError {
 
 // Plans frames for the items that can fit, and returns the others beside the plan.
 pub fn pack_what_fits(format: Format, items: [Item]) -> (Plan, List<Misfit>) fails PackError {
-  var misfits = List<Misfit>()
+  limits = Limits.of(format)
+  var cutters = List<Cutter>(), misfits = List<Misfit>()
   for index, item in items {
-    if item.size > format.max_payload() {
-      misfits.push(Misfit { item: index, start: 0, end: item.size })
-    }
+    cutters.push(Cutter(index, item, limits)) catch misfit { misfits.push(misfit) }
   }
 
-  frames = schedule.fill_frames(format, items).map(draft => draft.lay_out())
+  frames = schedule.fill_frames(format, cutters).map(draft => draft.lay_out())
   if frames.size.checked_mul(format.capacity) is none { fail :too_large }
   (Plan { usage: total_usage(frames), frames }, misfits)
 }
