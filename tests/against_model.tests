@@ -1,0 +1,38 @@
+import framefill { Format, Item, pack_what_fits }
+import ./model { Span }
+import ./workloads { workload }
+
+fn expect_same_as_model(format: Format, items: [Item]) {
+  (plan, misfits) = pack_what_fits(format, items)
+  spans = plan.frames.map(frame => {
+    frame.pieces.map(piece => Span { item: piece.item, start: piece.start, end: piece.end })
+  })
+
+  expect spans == model.plan(format, items)
+  for index, item in items {
+    expect misfits.any(misfit => misfit.item == index) == not model.can_fit(format, item)
+  }
+}
+
+test "random workloads get the model's plan" {
+  set_time_limit(120s)
+  for seed in 0..3000 {
+    work = workload(seed)
+    expect_same_as_model(work.format, work.items)
+  }
+}
+
+test "every small item with a step gets the model's cuts, after every size of gap" {
+  set_time_limit(120s)
+  capacity = each(1..=9)
+  format = Format { capacity, header_size: 0, min_fragment: each(1..=capacity + 1) }
+  for step in 1..=5 {
+    for size in 0..=22 {
+      for used in 0..capacity {
+        // The last item shows whether the gap after the split one was measured right.
+        items = [Item { size: used }, Item { size, splits: :multiples_of(step) }, Item { size: 1 }]
+        expect_same_as_model(format, items)
+      }
+    }
+  }
+}

@@ -1,0 +1,101 @@
+// A slow, plain planner, which tries every byte of every item. It calls none of the package's code.
+import framefill { Format, Item }
+
+pub data Span { item: Int, start: Int, end: Int }
+
+pub fn padded_size(format: Format, payload: Int) -> Int {
+  var size = format.header_size + payload
+  while size % format.alignment != 0 { size += 1 }
+  size
+}
+
+pub fn may_end_at(item: Item, point: Int) -> Bool {
+  point == item.size or match item.splits {
+    :nowhere => false
+    :anywhere => true
+    :multiples_of(step) => point % step == 0
+  }
+}
+
+pub fn is_small(format: Format, length: Int) -> Bool {
+  length < (format.min_fragment else format.header_size)
+}
+
+// Where a piece from start could end, if it had a frame to itself.
+pub fn possible_ends(format: Format, item: Item, start: Int) -> List<Int> {
+  var ends = List<Int>()
+  for end in min(start + 1, item.size)..=item.size {
+    if may_end_at(item, end) and padded_size(format, end - start) <= format.capacity {
+      ends.push(end)
+    }
+  }
+
+  ends
+}
+
+// For each byte of an item, the fewest small pieces that could carry it from there on, if any can.
+pub fn fewest_small(format: Format, item: Item) -> List<Int?> {
+  var fewest = List.filled<Int?>(item.size + 1, none)
+  fewest[item.size] = 0
+  for start in reverse 0..item.size {
+    fewest[start] = possible_ends(format, item, start)
+      .filter_map(end => fewest[end].map(later => later + Int(is_small(format, end - start))))
+      .min()
+  }
+
+  fewest
+}
+
+pub fn can_fit(format: Format, item: Item) -> Bool {
+  padded_size(format, 0) <= format.capacity and fewest_small(format, item)[0] is not none
+}
+
+// The ends that cost no needless small fragment. If they're all small, only the last is allowed.
+pub fn allowed_ends(format: Format, item: Item, start: Int) -> List<Int> {
+  if item.size == 0 { return [0] }
+
+  fewest = fewest_small(format, item)
+  best = possible_ends(format, item, start).filter(end => {
+    fewest[end].map(later => later + Int(is_small(format, end - start))) == fewest[start]
+  })
+
+  useful = best.filter(end => not is_small(format, end - start))
+  if useful.is_empty() { best.last_items(1) } else { useful }
+}
+
+fn fits(format: Format, frame: [Span], span: Span) -> Bool {
+  used = frame.sum(other => padded_size(format, other.end - other.start))
+  used + padded_size(format, span.end - span.start) <= format.capacity
+}
+
+fn longest_fitting(format: Format, items: [Item], frame: [Span], rest: Span) -> Span? {
+  allowed_ends(format, items[rest.item], rest.start)
+    .map(end => Span { ..rest, end })
+    .last_where(span => fits(format, frame, span))
+}
+
+fn next_span(format: Format, items: [Item], frame: [Span], waiting: [Span]) -> Span? {
+  longest_fitting(format, items, frame, try waiting.first())
+}
+
+pub fn plan(format: Format, items: [Item]) -> List<List<Span>> {
+  var waiting = List<Span>(), frames = List<List<Span>>()
+  for index, item in items {
+    if can_fit(format, item) { waiting.push(Span { item: index, start: 0, end: item.size }) }
+  }
+
+  while not waiting.is_empty() {
+    var frame = List<Span>()
+    while next_span(format, items, frame, waiting) is some(span) {
+      frame.push(span)
+      waiting.retain(rest => rest != span)
+      for edit rest in waiting {
+        if rest.item == span.item { rest.start = span.end }
+      }
+    }
+
+    frames.push(frame)
+  }
+
+  frames
+}
