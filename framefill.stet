@@ -35,7 +35,12 @@ internal fn Format.footprint(self, payload: Size) -> Int {
 }
 
 // Where an item may be split. A point is the number of the item's bytes that come before it.
-pub type Splits = nowhere | anywhere | multiples_of(PositiveSize)
+pub type Splits =
+  | nowhere
+  | anywhere
+  | multiples_of(PositiveSize)
+  // The points may be in any order, and may repeat or include 0 and the item's size.
+  | at(List<Size>)
 
 pub data Item { size: Size, splits: Splits = :nowhere }
 
@@ -69,6 +74,9 @@ pub data Misfit { item: Size, start: Size, end: Size }
 pub type PackError =
   // Every item that can never fit, in the order that they were given.
   | never_fit(List<Misfit>)
+  // The item with this index lists a point beyond its size. Its points were probably measured from
+  // somewhere else, so using the others would split it in the wrong places.
+  | point_past_end(Size)
   // The frames have more bytes in all than an Int can count.
   | too_large
 
@@ -76,6 +84,7 @@ PackError is Shown {
   fn text(self) -> Text {
     match self {
       :never_fit(misfits) => misfits.map(misfit => misfit.text()).join("; ")
+      :point_past_end(item) => "item {item} has a split point past its end"
       :too_large => "the plan has more bytes than an Int can count"
     }
   }
@@ -99,6 +108,10 @@ pub fn pack_what_fits(format: Format, items: [Item]) -> (Plan, List<Misfit>) fai
   limits = Limits.of(format)
   var cutters = List<Cutter>(), misfits = List<Misfit>()
   for index, item in items {
+    if item.splits is :at(points) and points.any(point => point > item.size) {
+      fail :point_past_end(index)
+    }
+
     cutters.push(Cutter(index, item, limits)) catch misfit { misfits.push(misfit) }
   }
 

@@ -3,6 +3,7 @@
 import ../framefill { Format, Item, Misfit, PositiveSize }
 import ./draft { Part }
 import ./grid
+import ./stops { Stop }
 
 // A fragment is small if it's under min_fragment, and no piece can be over max_payload.
 pub data Limits { min_fragment: PositiveSize, max_payload: Int }
@@ -14,35 +15,45 @@ pub fn Limits.of(format: Format) -> Limits {
   Limits { min_fragment: max(min_fragment, 1), max_payload: format.max_payload() }
 }
 
+type Points = grid(PositiveSize) | listed(List<Stop>)
+
 // The bytes before start have been cut off.
-pub type Cutter { item: Size, size: Size, start: Size, step: PositiveSize }
+pub type Cutter { item: Size, size: Size, start: Size, points: Points }
 
 // Fails if the item can never fit.
 pub fn Cutter.new(index: Size, item: Item, limits: Limits) -> Cutter fails Misfit {
-  step = match item.splits {
-    :nowhere => max(item.size, 1)
-    :anywhere => 1
-    :multiples_of(step) => step
+  points: Points = match item.splits {
+    :nowhere => :grid(max(item.size, 1))
+    :anywhere => :grid(1)
+    :multiples_of(step) => :grid(step)
+    :at(listed) => :listed(stops.list(index, item.size, listed, limits))
   }
 
-  longest_stretch = min(step, item.size)
-  if longest_stretch > limits.max_payload {
-    fail Misfit { item: index, start: 0, end: longest_stretch }
+  if points is :grid(step) and min(step, item.size) > limits.max_payload {
+    fail Misfit { item: index, start: 0, end: min(step, item.size) }
   }
 
-  Cutter { item: index, size: item.size, start: 0, step }
+  Cutter { item: index, size: item.size, start: 0, points }
 }
 
 pub fn Cutter.rest(self) -> Size { @size - @start }
 
 // The least room in which `cut` succeeds.
 pub fn Cutter.least_room(self, limits: Limits) -> Size {
-  grid.shortest_piece(@step, limits, @rest())
+  match @points {
+    :grid(step) => grid.shortest_piece(step, limits, @rest())
+    :listed(listed) => stops.shortest_piece(listed, limits, @start)
+  }
 }
 
 // Cuts off the longest piece that's allowed and fits the room, which is all the rest if that fits.
 pub fn Cutter.cut(edit self, limits: Limits, room: Size) -> Part? {
-  start = @start
-  @start += try grid.longest_piece(@step, limits, @rest(), room)
-  Part { item: @item, start, end: @start }
+  length = try match @points {
+    :grid(step) => grid.longest_piece(step, limits, @rest(), room)
+    :listed(listed) => stops.longest_piece(listed, limits, @start, room)
+  }
+
+  part = Part { item: @item, start: @start, end: @start + length }
+  @start = part.end
+  part
 }

@@ -36,3 +36,19 @@ test "every small item with a step gets the model's cuts, after every size of ga
     }
   }
 }
+
+test "every set of points in a small item gets the model's cuts" {
+  set_time_limit(120s)
+  capacity = each(2..=6)
+  format = Format { capacity, header_size: 0, min_fragment: each(2..=capacity + 1) }
+  for chosen in 0..1 << 9 {
+    var points = List<Size>()
+    for point in 1..10 {
+      if ((chosen >> (point - 1)) & 1) == 1 { points.push(point) }
+    }
+
+    for used in 0..capacity {
+      expect_same_as_model(format, [Item { size: used }, Item { size: 10, splits: :at(points) }])
+    }
+  }
+}

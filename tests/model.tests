@@ -14,6 +14,7 @@ pub fn may_end_at(item: Item, point: Int) -> Bool {
     :nowhere => false
     :anywhere => true
     :multiples_of(step) => point % step == 0
+    :at(points) => points.has(point)
   }
 }
 

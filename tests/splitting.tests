@@ -50,3 +50,30 @@ test "the largest sizes don't overflow" {
   plan = pack(huge, [Item { size, splits: :multiples_of(each(1, 3, size - 1)) }])
   expect plan.frames.size == 2 and plan.usage.payload == size
 }
+
+test "listed points may be unsorted or repeated, and may include the item's ends" {
+  expect alone(usual, 200, :at([200, 130, 50, 0, 50, 70])) == "0:0..70 | 0:70..130 | 0:130..200"
+  expect alone(usual, 0, :at([0])) == "0:0..0"
+  expect alone(usual, 5, :at([])) == "0:0..5"
+}
+
+test "a point is passed over if it would force a small fragment later" {
+  // From 90, the only way on is to 100, and from there to 190.
+  expect alone(usual, 260, :at([60, 90, 100, 190]))
+    == "0:0..60 | 0:60..100 | 0:100..190 | 0:190..260"
+}
+
+test "one small fragment that's forced doesn't let others in" {
+  items = [Item { size: 75 }, Item { size: 181, splits: :at([5, 90, 180]) }]
+  expect sketch(pack(usual, items)) == "0:0..75 | 1:0..90 | 1:90..180 | 1:180..181"
+}
+
+test "a misfit names the first stretch that's too long" {
+  expect pack(usual, [Item { size: 400, splits: :at([300, 50, 141]) }]) fails :never_fit([misfit])
+    and misfit == Misfit { item: 0, start: 50, end: 141 }
+}
+
+test "a point past the item's end is refused" {
+  items = [Item { size: 5 }, Item { size: 50, splits: :at([20, 51]) }]
+  expect pack(usual, items) fails :point_past_end(1)
+}

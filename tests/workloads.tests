@@ -18,10 +18,11 @@ pub fn workload(seed: Int) -> Workload {
 
 fn random_item(edit rng: random.Rng) -> Item {
   size = rng.below(if rng.below(2) == 0 { 12 } else { 45 })
-  splits: Splits = match rng.below(3) {
+  splits: Splits = match rng.below(5) {
     0 => :nowhere
     1 => :anywhere
-    else => :multiples_of(1 + rng.below(9))
+    2 => :multiples_of(1 + rng.below(9))
+    else => :at(List.filled_by(rng.below(14), _ => rng.below(size + 1)))
   }
 
   Item { size, splits }
