@@ -42,7 +42,12 @@ pub type Splits =
   // The points may be in any order, and may repeat or include 0 and the item's size.
   | at(List<Size>)
 
-pub data Item { size: Size, splits: Splits = :nowhere }
+pub data Item {
+  size: Size,
+  // Any number that names its stream. A stream's items are sent in the order that they were given.
+  stream: Int = 0,
+  splits: Splits = :nowhere,
+}
 
 // A whole item or a fragment of one, and its place in a frame.
 pub data Piece {

@@ -18,7 +18,7 @@ pub fn Limits.of(format: Format) -> Limits {
 type Points = grid(PositiveSize) | listed(List<Stop>)
 
 // The bytes before start have been cut off.
-pub type Cutter { item: Size, size: Size, start: Size, points: Points }
+pub type Cutter { item: Size, pub readonly stream: Int, size: Size, start: Size, points: Points }
 
 // Fails if the item can never fit.
 pub fn Cutter.new(index: Size, item: Item, limits: Limits) -> Cutter fails Misfit {
@@ -33,7 +33,7 @@ pub fn Cutter.new(index: Size, item: Item, limits: Limits) -> Cutter fails Misfi
     fail Misfit { item: index, start: 0, end: min(step, item.size) }
   }
 
-  Cutter { item: index, size: item.size, start: 0, points }
+  Cutter { item: index, stream: item.stream, size: item.size, start: 0, points }
 }
 
 pub fn Cutter.rest(self) -> Size { @size - @start }

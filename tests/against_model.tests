@@ -16,7 +16,7 @@ fn expect_same_as_model(format: Format, items: [Item]) {
 
 test "random workloads get the model's plan" {
   set_time_limit(120s)
-  for seed in 0..3000 {
+  for seed in 0..20_000 {
     work = workload(seed)
     expect_same_as_model(work.format, work.items)
   }

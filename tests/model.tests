@@ -76,7 +76,15 @@ fn longest_fitting(format: Format, items: [Item], frame: [Span], rest: Span) -> 
 }
 
 fn next_span(format: Format, items: [Item], frame: [Span], waiting: [Span]) -> Span? {
-  longest_fitting(format, items, frame, try waiting.first())
+  if frame.is_empty() { return longest_fitting(format, items, frame, waiting[0]) }
+
+  heads = waiting.filter(rest => {
+    stream = items[rest.item].stream
+    not waiting.any(other => other.item < rest.item and items[other.item].stream == stream)
+  })
+
+  if heads.first_where(rest => fits(format, frame, rest)) is some(rest) { return rest }
+  heads.filter_map(rest => longest_fitting(format, items, frame, rest)).first()
 }
 
 pub fn plan(format: Format, items: [Item]) -> List<List<Span>> {

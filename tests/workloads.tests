@@ -25,5 +25,5 @@ fn random_item(edit rng: random.Rng) -> Item {
     else => :at(List.filled_by(rng.below(14), _ => rng.below(size + 1)))
   }
 
-  Item { size, splits }
+  Item { size, stream: rng.below(3), splits }
 }
