@@ -6,6 +6,7 @@
 pub module
 
 import ./planner/cutter { Cutter, Limits }
+import ./planner/rejoin
 import ./planner/schedule
 
 pub type PositiveSize = Size where it >= 1
@@ -120,7 +121,8 @@ pub fn pack_what_fits(format: Format, items: [Item]) -> (Plan, List<Misfit>) fai
     cutters.push(Cutter(index, item, limits)) catch misfit { misfits.push(misfit) }
   }
 
-  frames = schedule.fill_frames(format, cutters).map(draft => draft.lay_out())
+  drafts = rejoin.undo_needless_splits(schedule.fill_frames(format, cutters), items.size)
+  frames = drafts.map(draft => draft.lay_out())
   if frames.size.checked_mul(format.capacity) is none { fail :too_large }
   (Plan { usage: total_usage(frames), frames }, misfits)
 }

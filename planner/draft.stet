@@ -25,6 +25,18 @@ pub fn Draft.add(edit self, part: Part) {
   @free -= @format.footprint(part.size())
 }
 
+// Joins an item's previous fragment to the front of the part at this index, if there's room.
+pub fn Draft.try_join(edit self, at: Size, previous: Part) -> Bool {
+  part = @parts[at]
+  joined = Part { ..part, start: previous.start }
+  free = @free + @format.footprint(part.size()) - @format.footprint(joined.size())
+  if free < 0 { return false }
+
+  @parts[at] = joined
+  @free = free
+  true
+}
+
 pub fn Draft.lay_out(self) -> Frame {
   claim rules.pieces_fit(@format, result.pieces, @format.capacity)
   claim rules.is_accounted_for(@format, result)

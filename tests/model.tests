@@ -87,6 +87,19 @@ fn next_span(format: Format, items: [Item], frame: [Span], waiting: [Span]) -> S
   heads.filter_map(rest => longest_fitting(format, items, frame, rest)).first()
 }
 
+// Joins a fragment to its item's next one if that one's frame has room, and says whether it did.
+fn join_forward(format: Format, edit frames: [List<Span>], from: Int, span: Span) -> Bool {
+  for edit frame in frames[from + 1..] {
+    at = frame.find_where(next => next.item == span.item) else continue
+    joined = Span { ..span, end: frame[at].end }
+    if not fits(format, frame.filter(other => other.item != span.item), joined) { return false }
+    frame[at] = joined
+    return true
+  }
+
+  false
+}
+
 pub fn plan(format: Format, items: [Item]) -> List<List<Span>> {
   var waiting = List<Span>(), frames = List<List<Span>>()
   for index, item in items {
@@ -104,6 +117,12 @@ pub fn plan(format: Format, items: [Item]) -> List<List<Span>> {
     }
 
     frames.push(frame)
+  }
+
+  for at in reverse 0..frames.size {
+    for span in copy frames[at] {
+      if join_forward(format, edit frames, at, span) { frames[at].retain(other => other != span) }
+    }
   }
 
   frames

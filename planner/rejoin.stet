@@ -1,0 +1,32 @@
+// Undoes the splits that turned out to gain nothing.
+//
+// The schedule splits an item to fill a gap before it knows whether that will save a frame. If the
+// frame with the next fragment ends up with room for both, they're joined there, which saves a
+// header. The item still finishes in the same frame, so no stream's order changes.
+//
+// No frame is left empty. Its first piece was the longest that a frame could hold, so it can't be
+// joined to anything.
+import ./draft { Draft }
+
+data Place { draft: Size, part: Size }
+
+// It goes from the last frame to the first, since each join makes room for a join before it.
+pub fn undo_needless_splits(take drafts: List<Draft>, item_count: Size) -> List<Draft> {
+  var settled = List<Draft>(), next_fragment = List.filled<Place?>(item_count, none)
+  while drafts.pop() is some(draft) {
+    var kept = Draft(draft.format)
+    for part in draft.parts {
+      if next_fragment[part.item] is some(next) and settled[next.draft].try_join(next.part, part) {
+        continue
+      }
+
+      next_fragment[part.item] = Place { draft: settled.size, part: kept.parts.size }
+      kept.add(part)
+    }
+
+    settled.push(kept)
+  }
+
+  settled.reverse()
+  settled
+}

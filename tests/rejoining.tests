@@ -1,0 +1,24 @@
+import framefill { Format, Item, pack }
+import ./helpers { sketch }
+
+const format = Format { capacity: 100, header_size: 10, min_fragment: 5 }
+
+fn splittable(sizes: [Size]) -> List<Item> { sizes.map(size => Item { size, splits: :anywhere }) }
+
+test "an item stays whole if splitting it would gain nothing" {
+  expect sketch(pack(format, splittable([50, 50]))) == "0:0..50 | 1:0..50"
+}
+
+test "a split that saves a frame is kept" {
+  expect sketch(pack(format, splittable([50, 50, 50]))) == "0:0..50 1:0..30 | 1:30..50 2:0..50"
+}
+
+test "undoing one split makes room to undo the one before" {
+  expect sketch(pack(format, splittable([70, 70, 70]))) == "0:0..70 | 1:0..70 | 2:0..70"
+}
+
+test "padding counts when fragments are joined" {
+  aligned = Format { ..format, alignment: 8 }
+  expect sketch(pack(aligned, splittable([46, 46, 30]))) == "0:0..46 | 1:0..46 2:0..30"
+  expect sketch(pack(aligned, splittable([46, 47, 30]))) == "0:0..46 1:0..30 | 1:30..47 2:0..30"
+}
