@@ -5,9 +5,11 @@
 
 pub module
 
+import ./planner/audit
 import ./planner/cutter { Cutter, Limits }
 import ./planner/rejoin
 import ./planner/schedule
+import ./rules
 
 pub type PositiveSize = Size where it >= 1
 
@@ -73,6 +75,9 @@ pub data Frame { pieces: List<Piece>, usage: Usage }
 
 pub data Plan { frames: List<Frame>, usage: Usage }
 
+// The pieces of all the frames, in the order that they're sent.
+pub fn Plan.pieces(self) -> List<Piece> { @frames.flat_map(frame => frame.pieces) }
+
 // An item that can never fit, and why: its bytes from start up to end can't be split, and are more
 // than one piece can carry.
 pub data Misfit { item: Size, start: Size, end: Size }
@@ -104,6 +109,9 @@ pub Misfit is Shown {
 
 // Plans frames that carry all of the items. If any can never fit, it fails and reports each one.
 pub fn pack(format: Format, items: [Item]) -> Plan fails PackError {
+  claim if succeeds { rules.covers_items(items, result.pieces(), []) }
+  claim if succeeds { rules.keeps_streams_in_order(items, result.pieces()) }
+
   (plan, misfits) = pack_what_fits(format, items)
   if not misfits.is_empty() { fail :never_fit(misfits) }
   plan
@@ -111,6 +119,9 @@ pub fn pack(format: Format, items: [Item]) -> Plan fails PackError {
 
 // Plans frames for the items that can fit, and returns the others beside the plan.
 pub fn pack_what_fits(format: Format, items: [Item]) -> (Plan, List<Misfit>) fails PackError {
+  claim if succeeds { rules.covers_items(items, result.0.pieces(), result.1) }
+  claim if succeeds { rules.keeps_streams_in_order(items, result.0.pieces()) }
+
   limits = Limits.of(format)
   var cutters = List<Cutter>(), misfits = List<Misfit>()
   for index, item in items {
@@ -124,7 +135,12 @@ pub fn pack_what_fits(format: Format, items: [Item]) -> (Plan, List<Misfit>) fai
   drafts = rejoin.undo_needless_splits(schedule.fill_frames(format, cutters), items.size)
   frames = drafts.map(draft => draft.lay_out())
   if frames.size.checked_mul(format.capacity) is none { fail :too_large }
-  (Plan { usage: total_usage(frames), frames }, misfits)
+  plan = Plan { usage: total_usage(frames), frames }
+
+  pieces = plan.pieces()
+  if not audit.covers_items(items, pieces, misfits) { panic("a plan lost or repeated bytes") }
+  if not audit.keeps_streams_in_order(items, pieces) { panic("a plan reordered a stream") }
+  (plan, misfits)
 }
 
 fn total_usage(frames: [Frame]) -> Usage {

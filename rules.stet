@@ -1,6 +1,6 @@
 // The terms that the claims are stated in. They're never compiled, and they call none of the
 // planner's code, so that a slip there can't change what the claims mean.
-import ./framefill { Format, Frame, Piece }
+import ./framefill { Format, Frame, Item, Misfit, Piece }
 
 // The least padding that takes a piece with this payload to a multiple of the alignment.
 pub spec fn padding_after(format: Format, payload: Int) -> Int {
@@ -31,4 +31,48 @@ pub spec fn is_accounted_for(format: Format, frame: Frame) -> Bool {
     and usage.padding == frame.pieces.sum(piece => padding_after(format, piece.end - piece.start))
     and usage.unused >= 0
     and usage.payload + usage.headers + usage.padding + usage.unused == format.capacity
+}
+
+pub spec fn bytes_sent(pieces: [Piece], item: Int) -> Int {
+  pieces.sum(piece => if piece.item == item { piece.end - piece.start } else { 0 })
+}
+
+pub spec fn is_sent(pieces: [Piece], item: Int) -> Bool {
+  any piece in pieces { piece.item == item }
+}
+
+pub spec fn is_reported(misfits: [Misfit], item: Int) -> Bool {
+  any misfit in misfits { misfit.item == item }
+}
+
+// Each piece starts where its item's earlier pieces left off. An empty one is the only piece of an
+// empty item.
+pub spec fn follow_on(items: [Item], pieces: [Piece]) -> Bool {
+  every at, piece in pieces {
+    piece.item < items.size
+      and piece.start == bytes_sent(pieces[..at], piece.item)
+      and if piece.start == piece.end {
+        items[piece.item].size == 0 and not is_sent(pieces[..at], piece.item)
+      }
+  }
+}
+
+// Each item is either reported and not sent at all, or is sent exactly once and in order.
+pub spec fn covers_items(items: [Item], pieces: [Piece], misfits: [Misfit]) -> Bool {
+  follow_on(items, pieces) and every index, item in items {
+    if is_reported(misfits, index) {
+      not is_sent(pieces, index)
+    } else {
+      is_sent(pieces, index) and bytes_sent(pieces, index) == item.size
+    }
+  }
+}
+
+// No piece comes after one of a later item in its stream.
+pub spec fn keeps_streams_in_order(items: [Item], pieces: [Piece]) -> Bool {
+  (every piece in pieces { piece.item < items.size }) and every at, piece in pieces {
+    every earlier in pieces[..at] {
+      if items[earlier.item].stream == items[piece.item].stream { earlier.item <= piece.item }
+    }
+  }
 }

@@ -48,6 +48,8 @@ pub fn Cutter.least_room(self, limits: Limits) -> Size {
 
 // Cuts off the longest piece that's allowed and fits the room, which is all the rest if that fits.
 pub fn Cutter.cut(edit self, limits: Limits, room: Size) -> Part? {
+  claim if result is some(part) { part.size() <= room }
+
   length = try match @points {
     :grid(step) => grid.longest_piece(step, limits, @rest(), room)
     :listed(listed) => stops.longest_piece(listed, limits, @start, room)

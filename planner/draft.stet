@@ -7,9 +7,13 @@ pub data Part { item: Size, start: Size, end: Size } where start <= end
 
 pub fn Part.size(self) -> Size { @end - @start }
 
+pub spec fn space_for(format: Format, parts: [Part]) -> Int {
+  parts.sum(part => rules.padded_size(format, part.size()))
+}
+
 pub type Draft { pub readonly format: Format, pub readonly parts: List<Part>, free: Size }
   claim @free % @format.alignment == 0
-  claim @parts.sum(part => rules.padded_size(@format, part.size())) + @free == @format.usable_size()
+  claim space_for(@format, @parts) + @free == @format.usable_size()
 
 pub fn Draft.new(format: Format) -> Draft {
   Draft { format, parts: [], free: format.usable_size() }
@@ -45,7 +49,7 @@ pub fn Draft.lay_out(self) -> Frame {
   pieces.reserve(@parts.size)
   for at, part in @parts {
     invariant offset % @format.alignment == 0
-    invariant offset == @parts[..at].sum(done => rules.padded_size(@format, done.size()))
+    invariant offset == space_for(@format, @parts[..at])
     invariant rules.pieces_fit(@format, pieces, offset)
 
     pieces.push(Piece { item: part.item, start: part.start, end: part.end, offset })

@@ -6,7 +6,7 @@
 //
 // No frame is left empty. Its first piece was the longest that a frame could hold, so it can't be
 // joined to anything.
-import ./draft { Draft }
+import ./draft { Draft, space_for }
 
 data Place { draft: Size, part: Size }
 
@@ -15,7 +15,10 @@ pub fn undo_needless_splits(take drafts: List<Draft>, item_count: Size) -> List<
   var settled = List<Draft>(), next_fragment = List.filled<Place?>(item_count, none)
   while drafts.pop() is some(draft) {
     var kept = Draft(draft.format)
-    for part in draft.parts {
+    for at, part in draft.parts {
+      invariant kept.format == draft.format
+      invariant space_for(kept.format, kept.parts) <= space_for(kept.format, draft.parts[..at])
+
       if next_fragment[part.item] is some(next) and settled[next.draft].try_join(next.part, part) {
         continue
       }

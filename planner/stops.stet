@@ -64,6 +64,8 @@ pub fn shortest_piece(stops: [Stop], limits: Limits, start: Size) -> Size {
 
 // The length of the longest piece that fits the room and leads to no needless small fragment.
 pub fn longest_piece(stops: [Stop], limits: Limits, start: Size, room: Size) -> Size? {
+  claim if result is some(length) { length <= room }
+
   var longest = shortest_piece(stops, limits, start)
   if longest > room { return none }
 
