@@ -6,18 +6,26 @@
 //
 // No frame is left empty. Its first piece was the longest that a frame could hold, so it can't be
 // joined to anything.
+import ../framefill { Format, Item }
 import ./draft { Draft, space_for }
 
 data Place { draft: Size, part: Size }
 
 // It goes from the last frame to the first, since each join makes room for a join before it.
-pub fn undo_needless_splits(take drafts: List<Draft>, item_count: Size) -> List<Draft> {
-  var settled = List<Draft>(), next_fragment = List.filled<Place?>(item_count, none)
+pub fn undo_needless_splits(
+  format: Format,
+  items: [Item],
+  take drafts: List<Draft>,
+) -> List<Draft> {
+  proved require every draft in drafts { draft.format == format }
+  claim every draft in result { draft.format == format }
+
+  var settled = List<Draft>(), next_fragment = List.filled<Place?>(items.size, none)
   while drafts.pop() is some(draft) {
-    var kept = Draft(draft.format)
+    var kept = Draft(format)
     for at, part in draft.parts {
-      invariant kept.format == draft.format
-      invariant space_for(kept.format, kept.parts) <= space_for(kept.format, draft.parts[..at])
+      invariant kept.format == format
+      invariant space_for(format, kept.parts) <= space_for(format, draft.parts[..at])
 
       if next_fragment[part.item] is some(next) and settled[next.draft].try_join(next.part, part) {
         continue

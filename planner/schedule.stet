@@ -8,6 +8,8 @@ import ./draft { Draft }
 import ./needs { Needs }
 
 pub fn fill_frames(format: Format, take cutters: List<Cutter>) -> List<Draft> {
+  claim every draft in result { draft.format == format }
+
   limits = Limits.of(format)
   var drafts = List<Draft>(), heads = Heads(cutters, limits)
   while heads.earliest() is some(earliest) {
