@@ -110,6 +110,7 @@ pub Misfit is Shown {
 // Plans frames that carry all of the items. If any can never fit, it fails and reports each one.
 pub fn pack(format: Format, items: [Item]) -> Plan fails PackError {
   claim if succeeds { rules.has_sound_frames(format, result) }
+  claim if succeeds { rules.splits_legally(items, result) }
   claim if succeeds { rules.covers_items(items, result.pieces(), []) }
   claim if succeeds { rules.keeps_streams_in_order(items, result.pieces()) }
 
@@ -121,12 +122,15 @@ pub fn pack(format: Format, items: [Item]) -> Plan fails PackError {
 // Plans frames for the items that can fit, and returns the others beside the plan.
 pub fn pack_what_fits(format: Format, items: [Item]) -> (Plan, List<Misfit>) fails PackError {
   claim if succeeds { rules.has_sound_frames(format, result.0) }
+  claim if succeeds { rules.splits_legally(items, result.0) }
   claim if succeeds { rules.covers_items(items, result.0.pieces(), result.1) }
   claim if succeeds { rules.keeps_streams_in_order(items, result.0.pieces()) }
 
   limits = Limits.of(format)
   var cutters = List<Cutter>(), misfits = List<Misfit>()
   for index, item in items {
+    invariant every cutter in cutters { cutter.suits(items) }
+
     if item.splits is :at(points) and points.any(point => point > item.size) {
       fail :point_past_end(index)
     }
@@ -134,7 +138,8 @@ pub fn pack_what_fits(format: Format, items: [Item]) -> (Plan, List<Misfit>) fai
     cutters.push(Cutter(index, item, limits)) catch misfit { misfits.push(misfit) }
   }
 
-  drafts = rejoin.undo_needless_splits(format, items, schedule.fill_frames(format, cutters))
+  filled = schedule.fill_frames(format, proof_only(items), cutters)
+  drafts = rejoin.undo_needless_splits(format, items, filled)
   frames = drafts.map(draft => draft.lay_out())
   if frames.size.checked_mul(format.capacity) is none { fail :too_large }
   plan = Plan { usage: total_usage(frames), frames }

@@ -87,3 +87,23 @@ pub spec fn has_sound_frames(format: Format, plan: Plan) -> Bool {
     and plan.usage.padding == plan.frames.sum(frame => frame.usage.padding)
     and plan.usage.unused == plan.frames.sum(frame => frame.usage.unused)
 }
+
+// Whether a piece may start or end here.
+pub spec fn is_boundary(item: Item, point: Int) -> Bool {
+  point == 0 or point == item.size or match item.splits {
+    :nowhere => false
+    :anywhere => true
+    :multiples_of(step) => point % step == 0
+    :at(points) => any listed in points { listed == point }
+  }
+}
+
+pub spec fn is_legal_span(items: [Item], item: Int, start: Int, end: Int) -> Bool {
+  0 <= item < items.size and is_boundary(items[item], start) and is_boundary(items[item], end)
+}
+
+pub spec fn splits_legally(items: [Item], plan: Plan) -> Bool {
+  every frame in plan.frames {
+    every piece in frame.pieces { is_legal_span(items, piece.item, piece.start, piece.end) }
+  }
+}

@@ -1,6 +1,7 @@
 // Cuts pieces off the front of one item, at its split points and with as few small fragments as
 // those allow.
 import ../framefill { Format, Item, Misfit, PositiveSize }
+import ../rules
 import ./draft { Part }
 import ./grid
 import ./stops { Stop }
@@ -19,6 +20,25 @@ type Points = grid(PositiveSize) | listed(List<Stop>)
 
 // The bytes before start have been cut off.
 pub type Cutter { item: Size, pub readonly stream: Int, size: Size, start: Size, points: Points }
+
+// It's for one of these items, and every point that it can reach is one that the item allows.
+pub spec fn Cutter.suits(self, items: [Item]) -> Bool {
+  @item < items.size
+    and @size == items[@item].size
+    and rules.is_boundary(items[@item], @start)
+    and match @points {
+      :grid(step) => (@start % step == 0 or @start == @size) and step == grid_step(items[@item])
+      :listed(listed) => every stop in listed { rules.is_boundary(items[@item], stop.point) }
+    }
+}
+
+spec fn grid_step(item: Item) -> Int {
+  match item.splits {
+    :anywhere => 1
+    :multiples_of(step) => step
+    :nowhere | :at(_) => max(item.size, 1)
+  }
+}
 
 // Fails if the item can never fit.
 pub fn Cutter.new(index: Size, item: Item, limits: Limits) -> Cutter fails Misfit {

@@ -1,5 +1,5 @@
 // A frame while it's being planned. Its pieces get their offsets only once they're all settled.
-import ../framefill { Format, Frame, Piece, Usage }
+import ../framefill { Format, Frame, Item, Piece, Usage }
 import ../rules
 
 // The bytes of an item from start up to end.
@@ -14,6 +14,12 @@ pub spec fn space_for(format: Format, parts: [Part]) -> Int {
 pub type Draft { pub readonly format: Format, pub readonly parts: List<Part>, free: Size }
   claim @free % @format.alignment == 0
   claim space_for(@format, @parts) + @free == @format.usable_size()
+
+// It's a frame of this format, and its parts start and end where their items allow.
+pub spec fn Draft.suits(self, format: Format, items: [Item]) -> Bool {
+  @format == format
+    and every part in @parts { rules.is_legal_span(items, part.item, part.start, part.end) }
+}
 
 pub fn Draft.new(format: Format) -> Draft {
   Draft { format, parts: [], free: format.usable_size() }
@@ -32,6 +38,8 @@ pub fn Draft.add(edit self, part: Part) {
 // Joins an item's previous fragment to the front of the part at this index, if there's room.
 pub fn Draft.try_join(edit self, at: Size, previous: Part) -> Bool {
   part = @parts[at]
+  if part.item != previous.item { panic("fragments of two items can't be joined") }
+
   joined = Part { ..part, start: previous.start }
   free = @free + @format.footprint(part.size()) - @format.footprint(joined.size())
   if free < 0 { return false }
@@ -44,6 +52,12 @@ pub fn Draft.try_join(edit self, at: Size, previous: Part) -> Bool {
 pub fn Draft.lay_out(self) -> Frame {
   claim rules.pieces_fit(@format, result.pieces, @format.capacity)
   claim rules.is_accounted_for(@format, result)
+  claim result.pieces.size == @parts.size
+  claim every at, piece in result.pieces {
+    piece.item == @parts[at].item
+      and piece.start == @parts[at].start
+      and piece.end == @parts[at].end
+  }
 
   var pieces = List<Piece>(), offset = 0, payload = 0
   pieces.reserve(@parts.size)

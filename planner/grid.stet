@@ -25,6 +25,7 @@ pub fn shortest_piece(step: PositiveSize, limits: Limits, rest: Size) -> Size {
 // The length of the longest piece that fits the room and leads to no needless small fragment.
 pub fn longest_piece(step: PositiveSize, limits: Limits, rest: Size, room: Size) -> Size? {
   claim if result is some(length) { length <= room }
+  claim if result is some(length) { length == rest or (length < rest and length % step == 0) }
 
   if rest <= room { return rest }
   if room < step { return none }

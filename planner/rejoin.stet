@@ -17,14 +17,18 @@ pub fn undo_needless_splits(
   items: [Item],
   take drafts: List<Draft>,
 ) -> List<Draft> {
-  proved require every draft in drafts { draft.format == format }
-  claim every draft in result { draft.format == format }
+  proved require every draft in drafts { draft.suits(format, items) }
+  claim every draft in result { draft.suits(format, items) }
 
   var settled = List<Draft>(), next_fragment = List.filled<Place?>(items.size, none)
   while drafts.pop() is some(draft) {
+    invariant every waiting in drafts { waiting.suits(format, items) }
+    invariant every done in settled { done.suits(format, items) }
+
     var kept = Draft(format)
     for at, part in draft.parts {
-      invariant kept.format == format
+      invariant kept.suits(format, items)
+      invariant every done in settled { done.suits(format, items) }
       invariant space_for(format, kept.parts) <= space_for(format, draft.parts[..at])
 
       if next_fragment[part.item] is some(next) and settled[next.draft].try_join(next.part, part) {

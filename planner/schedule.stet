@@ -2,19 +2,30 @@
 //
 // Each frame starts with the earliest item that isn't finished, so a large item isn't held up by a
 // flow of small ones. The gap after it goes to whichever streams can use it.
-import ../framefill { Format }
+import ../framefill { Format, Item }
 import ./cutter { Cutter, Limits }
 import ./draft { Draft }
 import ./needs { Needs }
 
-pub fn fill_frames(format: Format, take cutters: List<Cutter>) -> List<Draft> {
-  claim every draft in result { draft.format == format }
+pub fn fill_frames(
+  format: Format,
+  items: ProofOnly<[Item]>,
+  take cutters: List<Cutter>,
+) -> List<Draft> {
+  proved require every cutter in cutters { cutter.suits(items) }
+  claim every draft in result { draft.suits(format, items) }
 
   limits = Limits.of(format)
   var drafts = List<Draft>(), heads = Heads(cutters, limits)
   while heads.earliest() is some(earliest) {
+    invariant every cutter in cutters { cutter.suits(items) }
+    invariant every done in drafts { done.suits(format, items) }
+
     var draft = Draft(format), next: Size? = earliest
     while next is some(index) {
+      invariant every each_cutter in cutters { each_cutter.suits(items) }
+      invariant draft.suits(format, items)
+
       edit cutter = cutters[index]
       draft.add(cutter.cut(limits, draft.room()) else panic("a cutter refused its least room"))
       if cutter.rest() > 0 {

@@ -8,8 +8,18 @@ import ./cutter { Limits }
 // A split point or an end of the item, with the fewest small fragments that could follow it.
 pub data Stop { point: Size, small_after: Size }
 
+pub spec fn has_stop(stops: [Stop], point: Int) -> Bool {
+  any stop in stops { stop.point == point }
+}
+
 // Returns an item's stops in order, from 0 to its size. Fails if the item can never fit.
 pub fn list(item: Size, size: Size, points: [Size], limits: Limits) -> List<Stop> fails Misfit {
+  claim if succeeds {
+    every stop in result {
+      stop.point == 0 or stop.point == size or points.has(stop.point)
+    }
+  }
+
   var inner = points.filter(point => 0 < point < size)
   inner.sort()
   inner.dedup()
@@ -31,6 +41,8 @@ pub fn list(item: Size, size: Size, points: [Size], limits: Limits) -> List<Stop
 // Works back from the item's end. The best next stop is one that has the fewest small fragments
 // after it, and of those the furthest, since that's the least likely to make a small one now.
 fn count_small_fragments(edit stops: [Stop], limits: Limits) {
+  claim every at, stop in stops { stop.point == (old stops)[at].point }
+
   // The stops within reach that are or could become the best, with the best in front.
   var candidates = Deque<Stop>()
   for at in reverse 0..stops.size - 1 {
@@ -49,6 +61,8 @@ fn count_small_fragments(edit stops: [Stop], limits: Limits) {
 
 // The length of the shortest piece that `longest_piece` returns for any room.
 pub fn shortest_piece(stops: [Stop], limits: Limits, start: Size) -> Size {
+  claim has_stop(stops, start + result)
+
   at = stops.partition_point(stop => stop.point < start)
   var forced: Size? = none
   for stop in stops[at + 1..] {
@@ -64,7 +78,7 @@ pub fn shortest_piece(stops: [Stop], limits: Limits, start: Size) -> Size {
 
 // The length of the longest piece that fits the room and leads to no needless small fragment.
 pub fn longest_piece(stops: [Stop], limits: Limits, start: Size, room: Size) -> Size? {
-  claim if result is some(length) { length <= room }
+  claim if result is some(length) { length <= room and has_stop(stops, start + length) }
 
   var longest = shortest_piece(stops, limits, start)
   if longest > room { return none }
