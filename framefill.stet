@@ -113,6 +113,7 @@ pub fn pack(format: Format, items: [Item]) -> Plan fails PackError {
   claim if succeeds { rules.splits_legally(items, result) }
   claim if succeeds { rules.covers_items(items, result.pieces(), []) }
   claim if succeeds { rules.keeps_streams_in_order(items, result.pieces()) }
+  claim if fails PackError(error) { rules.is_justified(format, items, error) }
 
   (plan, misfits) = pack_what_fits(format, items)
   if not misfits.is_empty() { fail :never_fit(misfits) }
@@ -125,11 +126,19 @@ pub fn pack_what_fits(format: Format, items: [Item]) -> (Plan, List<Misfit>) fai
   claim if succeeds { rules.splits_legally(items, result.0) }
   claim if succeeds { rules.covers_items(items, result.0.pieces(), result.1) }
   claim if succeeds { rules.keeps_streams_in_order(items, result.0.pieces()) }
+  claim if succeeds {
+    every misfit in result.1 { rules.can_never_fit(format, items, misfit) }
+  }
+
+  claim if fails PackError(error) {
+    error is not :never_fit(_) and rules.is_justified(format, items, error)
+  }
 
   limits = Limits.of(format)
   var cutters = List<Cutter>(), misfits = List<Misfit>()
   for index, item in items {
     invariant every cutter in cutters { cutter.suits(items) }
+    invariant every misfit in misfits { rules.can_never_fit(format, items, misfit) }
 
     if item.splits is :at(points) and points.any(point => point > item.size) {
       fail :point_past_end(index)

@@ -1,6 +1,6 @@
 // The terms that the claims are stated in. They're never compiled, and they call none of the
 // planner's code, so that a slip there can't change what the claims mean.
-import ./framefill { Format, Frame, Item, Misfit, Piece, Plan }
+import ./framefill { Format, Frame, Item, Misfit, PackError, Piece, Plan }
 
 // The least padding that takes a piece with this payload to a multiple of the alignment.
 pub spec fn padding_after(format: Format, payload: Int) -> Int {
@@ -105,5 +105,30 @@ pub spec fn is_legal_span(items: [Item], item: Int, start: Int, end: Int) -> Boo
 pub spec fn splits_legally(items: [Item], plan: Plan) -> Bool {
   every frame in plan.frames {
     every piece in frame.pieces { is_legal_span(items, piece.item, piece.start, piece.end) }
+  }
+}
+
+// The bytes that it names can't be split, and would overflow even an empty frame.
+pub spec fn can_never_fit(format: Format, items: [Item], misfit: Misfit) -> Bool {
+  misfit.item < items.size
+    and is_unsplittable(items[misfit.item], misfit.start, misfit.end)
+    and padded_size(format, misfit.end - misfit.start) > format.capacity
+}
+
+pub spec fn is_unsplittable(item: Item, start: Int, end: Int) -> Bool {
+  start <= end <= item.size and every point in start + 1..end { not is_boundary(item, point) }
+}
+
+pub spec fn has_point_past_end(item: Item) -> Bool {
+  item.splits is :at(points) and any point in points { point > item.size }
+}
+
+// The failure is a true report. Nothing is said here about when a plan is too large.
+pub spec fn is_justified(format: Format, items: [Item], error: PackError) -> Bool {
+  match error {
+    :never_fit(misfits) => misfits.size > 0
+      and every misfit in misfits { can_never_fit(format, items, misfit) }
+    :point_past_end(index) => index < items.size and has_point_past_end(items[index])
+    :too_large => true
   }
 }

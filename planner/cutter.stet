@@ -42,6 +42,12 @@ spec fn grid_step(item: Item) -> Int {
 
 // Fails if the item can never fit.
 pub fn Cutter.new(index: Size, item: Item, limits: Limits) -> Cutter fails Misfit {
+  claim if fails Misfit(misfit) {
+    misfit.item == index
+      and misfit.end - misfit.start > limits.max_payload
+      and rules.is_unsplittable(item, misfit.start, misfit.end)
+  }
+
   points: Points = match item.splits {
     :nowhere => :grid(max(item.size, 1))
     :anywhere => :grid(1)

@@ -20,6 +20,13 @@ pub fn list(item: Size, size: Size, points: [Size], limits: Limits) -> List<Stop
     }
   }
 
+  claim if fails Misfit(misfit) {
+    misfit.item == item
+      and misfit.start <= misfit.end <= size
+      and misfit.end - misfit.start > limits.max_payload
+      and every point in points { not misfit.start < point < misfit.end }
+  }
+
   var inner = points.filter(point => 0 < point < size)
   inner.sort()
   inner.dedup()
