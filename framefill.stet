@@ -91,10 +91,13 @@ pub type PackError =
   // The frames have more bytes in all than an Int can count.
   | too_large
 
-PackError is Shown {
+pub PackError is Shown {
   fn text(self) -> Text {
     match self {
-      :never_fit(misfits) => misfits.map(misfit => misfit.text()).join("; ")
+      :never_fit(misfits) => {
+        shown = misfits.first_items(3).map(misfit => misfit.text()).join("; ")
+        if misfits.size > 3 { "{shown}; and {misfits.size - 3} more" } else { shown }
+      }
       :point_past_end(item) => "item {item} has a split point past its end"
       :too_large => "the plan has more bytes than an Int can count"
     }

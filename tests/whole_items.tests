@@ -44,6 +44,11 @@ test "a failure says which item can't fit, and why" {
   expect message == "item 1 can never fit, as its bytes 0..91 can't be split and overflow a frame"
 }
 
+test "a failure's message stays short, however many items can't fit" {
+  message = sketch(pack(format, List.filled(1000, Item { size: 91 }))) catch e { e.text() }
+  expect message.count("can never fit") == 3 and message.ends_with("; and 997 more")
+}
+
 test "an item can't fit if its padding doesn't" {
   expect pack(Format { ..format, alignment: 8 }, of_sizes([87])) fails :never_fit(_)
 }
