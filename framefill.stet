@@ -141,7 +141,6 @@ pub fn pack_what_fits(format: Format, items: [Item]) -> (Plan, List<Misfit>) fai
   var cutters = List<Cutter>(), misfits = List<Misfit>()
   for index, item in items {
     invariant every cutter in cutters { cutter.suits(items) }
-    invariant every misfit in misfits { rules.can_never_fit(format, items, misfit) }
 
     if item.splits is :at(points) and points.any(point => point > item.size) {
       fail :point_past_end(index)

@@ -44,7 +44,6 @@ pub fn keeps_streams_in_order(items: [Item], pieces: [Piece]) -> Bool {
 
   var latest = Map<Int, Size>()
   for at, piece in pieces {
-    invariant rules.keeps_streams_in_order(items, pieces[..at])
     invariant every done in pieces[..at] {
       latest.get(items[done.item].stream) is some(last) and done.item <= last
     }

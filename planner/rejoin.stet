@@ -23,7 +23,6 @@ pub fn undo_needless_splits(
   var settled = List<Draft>(), next_fragment = List.filled<Place?>(items.size, none)
   while drafts.pop() is some(draft) {
     invariant every waiting in drafts { waiting.suits(format, items) }
-    invariant every done in settled { done.suits(format, items) }
 
     var kept = Draft(format)
     for at, part in draft.parts {

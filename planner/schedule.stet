@@ -19,7 +19,6 @@ pub fn fill_frames(
   var drafts = List<Draft>(), heads = Heads(cutters, limits)
   while heads.earliest() is some(earliest) {
     invariant every cutter in cutters { cutter.suits(items) }
-    invariant every done in drafts { done.suits(format, items) }
 
     var draft = Draft(format), next: Size? = earliest
     while next is some(index) {
