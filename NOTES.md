@@ -14,3 +14,10 @@ The spec is a short brief, so these were decided without the owner.
 5. An item is left out only if it can never fit, and then I'm told.
 6. Every byte of every frame is counted once, as payload, overhead or unused space.
 7. My item gets no more small fragments than its split points force on it.
+
+## Other rules
+- A whole item never counts as a small fragment, however short it is.
+- Where every way on makes a small fragment, the longest such cut is made, and it isn't shortened to fit a gap.
+- Listed split points may be unsorted or repeated, and may include 0 and the item's size.
+- A format whose header doesn't fit in a frame isn't refused. Every item is reported instead, even an empty one.
+- A misfit names the first stretch that's too long. A failure's message names the first three misfits, and counts the rest.
