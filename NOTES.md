@@ -20,4 +20,5 @@ The spec is a short brief, so these were decided without the owner.
 - Where every way on makes a small fragment, the longest such cut is made, and it isn't shortened to fit a gap.
 - Listed split points may be unsorted or repeated, and may include 0 and the item's size.
 - A format whose header doesn't fit in a frame isn't refused. Every item is reported instead, even an empty one.
+- If several failures apply, the first item with a point past its end is reported before any misfit, and `pack` reports misfits before it finds a plan too large.
 - A misfit names the first stretch that's too long. A failure's message names the first three misfits, and counts the rest.

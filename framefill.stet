@@ -117,10 +117,15 @@ pub fn pack(format: Format, items: [Item]) -> Plan fails PackError {
   claim if succeeds { rules.covers_items(items, result.pieces(), []) }
   claim if succeeds { rules.keeps_streams_in_order(items, result.pieces()) }
   claim if fails PackError(error) { rules.is_justified(format, items, error) }
+  claim if not rules.has_valid_points(items) {
+    fails :point_past_end(_)
+  } else if any item in items { not rules.can_fit(format, item) } {
+    fails :never_fit(_)
+  }
 
-  (plan, misfits) = pack_what_fits(format, items)
+  (cutters, misfits) = prepare(format, items)
   if not misfits.is_empty() { fail :never_fit(misfits) }
-  plan
+  plan_frames(format, items, cutters, misfits)
 }
 
 // Plans frames for the items that can fit, and returns the others beside the plan.
@@ -129,25 +134,62 @@ pub fn pack_what_fits(format: Format, items: [Item]) -> (Plan, List<Misfit>) fai
   claim if succeeds { rules.splits_legally(items, result.0) }
   claim if succeeds { rules.covers_items(items, result.0.pieces(), result.1) }
   claim if succeeds { rules.keeps_streams_in_order(items, result.0.pieces()) }
-  claim if succeeds {
-    every misfit in result.1 { rules.can_never_fit(format, items, misfit) }
-  }
-
+  claim if succeeds { rules.lists_misfits(format, items, result.1) }
   claim if fails PackError(error) {
     error is not :never_fit(_) and rules.is_justified(format, items, error)
+  }
+
+  claim if not rules.has_valid_points(items) { fails :point_past_end(_) }
+
+  (cutters, misfits) = prepare(format, items)
+  (plan_frames(format, items, cutters, misfits), misfits)
+}
+
+// Makes a cutter for each item that can fit, and a misfit for each of the others.
+fn prepare(format: Format, items: [Item]) -> (List<Cutter>, List<Misfit>) fails PackError {
+  claim succeeds == rules.has_valid_points(items)
+  claim if succeeds {
+    every cutter in result.0 { cutter.suits(items) }
+  }
+
+  claim if succeeds { rules.lists_misfits(format, items, result.1) }
+  claim if fails PackError(error) {
+    error is :point_past_end(_) and rules.is_justified(format, items, error)
   }
 
   limits = Limits.of(format)
   var cutters = List<Cutter>(), misfits = List<Misfit>()
   for index, item in items {
+    invariant rules.has_valid_points(items[..index])
     invariant every cutter in cutters { cutter.suits(items) }
+    invariant every misfit in misfits {
+      misfit.item < index and rules.can_never_fit(format, items, misfit)
+    }
+
+    invariant every at in 1..misfits.size { misfits[at - 1].item < misfits[at].item }
+    invariant every done in 0..index {
+      rules.is_reported(misfits, done) == not rules.can_fit(format, items[done])
+    }
 
     if item.splits is :at(points) and points.any(point => point > item.size) {
       fail :point_past_end(index)
     }
 
+    proof cutter.limits_match(format, item)
     cutters.push(Cutter(index, item, limits)) catch misfit { misfits.push(misfit) }
   }
+
+  (cutters, misfits)
+}
+
+fn plan_frames(format: Format, items: [Item], take cutters: List<Cutter>, misfits: [Misfit]) -> Plan
+    fails PackError {
+  proved require every cutter in cutters { cutter.suits(items) }
+  claim if succeeds { rules.has_sound_frames(format, result) }
+  claim if succeeds { rules.splits_legally(items, result) }
+  claim if succeeds { rules.covers_items(items, result.pieces(), misfits) }
+  claim if succeeds { rules.keeps_streams_in_order(items, result.pieces()) }
+  claim if fails PackError(error) { error is :too_large }
 
   filled = schedule.fill_frames(format, proof_only(items), cutters)
   drafts = rejoin.undo_needless_splits(format, items, filled)
@@ -158,7 +200,7 @@ pub fn pack_what_fits(format: Format, items: [Item]) -> (Plan, List<Misfit>) fai
   pieces = plan.pieces()
   if not audit.covers_items(items, pieces, misfits) { panic("a plan lost or repeated bytes") }
   if not audit.keeps_streams_in_order(items, pieces) { panic("a plan reordered a stream") }
-  (plan, misfits)
+  plan
 }
 
 fn total_usage(frames: [Frame]) -> Usage {

@@ -108,27 +108,52 @@ pub spec fn splits_legally(items: [Item], plan: Plan) -> Bool {
   }
 }
 
+pub spec fn is_unsplittable(item: Item, start: Int, end: Int) -> Bool {
+  start <= end <= item.size and every point in start + 1..end { not is_boundary(item, point) }
+}
+
+// A frame with nothing else in it has room for a piece with this payload.
+pub spec fn fits_alone(format: Format, payload: Int) -> Bool {
+  padded_size(format, payload) <= format.capacity
+}
+
+// No stretch of the item that has to stay in one piece is too long for a frame.
+pub spec fn can_fit(format: Format, item: Item) -> Bool {
+  every start in 0..=item.size {
+    every end in start..=item.size {
+      if is_unsplittable(item, start, end) { fits_alone(format, end - start) }
+    }
+  }
+}
+
 // The bytes that it names can't be split, and would overflow even an empty frame.
 pub spec fn can_never_fit(format: Format, items: [Item], misfit: Misfit) -> Bool {
   misfit.item < items.size
     and is_unsplittable(items[misfit.item], misfit.start, misfit.end)
-    and padded_size(format, misfit.end - misfit.start) > format.capacity
+    and not fits_alone(format, misfit.end - misfit.start)
 }
 
-pub spec fn is_unsplittable(item: Item, start: Int, end: Int) -> Bool {
-  start <= end <= item.size and every point in start + 1..end { not is_boundary(item, point) }
+// The items that can never fit are all listed, once each and in order, and no others are.
+pub spec fn lists_misfits(format: Format, items: [Item], misfits: [Misfit]) -> Bool {
+  (every misfit in misfits { can_never_fit(format, items, misfit) })
+    and (every at in 1..misfits.size { misfits[at - 1].item < misfits[at].item })
+    and every index, item in items { is_reported(misfits, index) == not can_fit(format, item) }
 }
 
 pub spec fn has_point_past_end(item: Item) -> Bool {
   item.splits is :at(points) and any point in points { point > item.size }
 }
 
+pub spec fn has_valid_points(items: [Item]) -> Bool {
+  every item in items { not has_point_past_end(item) }
+}
+
 // The failure is a true report. Nothing is said here about when a plan is too large.
 pub spec fn is_justified(format: Format, items: [Item], error: PackError) -> Bool {
   match error {
-    :never_fit(misfits) => misfits.size > 0
-      and every misfit in misfits { can_never_fit(format, items, misfit) }
-    :point_past_end(index) => index < items.size and has_point_past_end(items[index])
+    :never_fit(misfits) => misfits.size > 0 and lists_misfits(format, items, misfits)
+    :point_past_end(index) =>
+      index < items.size and has_point_past_end(items[index]) and has_valid_points(items[..index])
     :too_large => true
   }
 }

@@ -16,6 +16,23 @@ pub fn Limits.of(format: Format) -> Limits {
   Limits { min_fragment: max(min_fragment, 1), max_payload: format.max_payload() }
 }
 
+// No stretch of the item that has to stay in one piece is over the limit.
+pub spec fn Limits.admit(self, item: Item) -> Bool {
+  every start in 0..=item.size {
+    every end in start..=item.size {
+      if rules.is_unsplittable(item, start, end) { end - start <= @max_payload }
+    }
+  }
+}
+
+pub proof fn limits_match(format: Format, item: Item) {
+  claim every payload: Size {
+    rules.fits_alone(format, payload) == (payload <= format.max_payload())
+  }
+
+  claim Limits.of(format).admit(item) == rules.can_fit(format, item)
+}
+
 type Points = grid(PositiveSize) | listed(List<Stop>)
 
 // The bytes before start have been cut off.
@@ -42,6 +59,7 @@ spec fn grid_step(item: Item) -> Int {
 
 // Fails if the item can never fit.
 pub fn Cutter.new(index: Size, item: Item, limits: Limits) -> Cutter fails Misfit {
+  claim succeeds == limits.admit(item)
   claim if fails Misfit(misfit) {
     misfit.item == index
       and misfit.end - misfit.start > limits.max_payload
@@ -52,11 +70,19 @@ pub fn Cutter.new(index: Size, item: Item, limits: Limits) -> Cutter fails Misfi
     :nowhere => :grid(max(item.size, 1))
     :anywhere => :grid(1)
     :multiples_of(step) => :grid(step)
-    :at(listed) => :listed(stops.list(index, item.size, listed, limits))
+    :at(_) if item.size == 0 => :grid(1)
+    :at(listed) => :listed(stops.list(index, item, listed, limits))
   }
 
   if points is :grid(step) and min(step, item.size) > limits.max_payload {
     fail Misfit { item: index, start: 0, end: min(step, item.size) }
+  }
+
+  proof {
+    match points {
+      :grid(step) => one_step_suffices(item, limits, step)
+      :listed(listed) => stops.gaps_suffice(listed, item, limits)
+    }
   }
 
   Cutter { item: index, stream: item.stream, size: item.size, start: 0, points }
@@ -84,4 +110,20 @@ pub fn Cutter.cut(edit self, limits: Limits, room: Size) -> Part? {
   part = Part { item: @item, start: @start, end: @start + length }
   @start = part.end
   part
+}
+
+proof fn one_step_suffices(item: Item, limits: Limits, step: PositiveSize) {
+  require step == grid_step(item), item.size == 0 or item.splits is not :at(_)
+  require min(step, item.size) <= limits.max_payload
+  claim limits.admit(item)
+
+  prove every start in 0..=item.size {
+    every end in start..=item.size {
+      if rules.is_unsplittable(item, start, end) { end - start <= limits.max_payload }
+    }
+  } by {
+    next = (start / step + 1) * step
+    prove start < next <= start + step and next % step == 0
+    prove next >= end or rules.is_boundary(item, next)
+  }
 }

@@ -2,7 +2,8 @@
 //
 // A piece is found by scanning the stops that one frame could reach. Any two pieces in a row reach
 // further than the first one's scan did, so each stop is only scanned a few times.
-import ../framefill { Misfit }
+import ../framefill { Item, Misfit }
+import ../rules
 import ./cutter { Limits }
 
 // A split point or an end of the item, with the fewest small fragments that could follow it.
@@ -12,36 +13,90 @@ pub spec fn has_stop(stops: [Stop], point: Int) -> Bool {
   any stop in stops { stop.point == point }
 }
 
-// Returns an item's stops in order, from 0 to its size. Fails if the item can never fit.
-pub fn list(item: Size, size: Size, points: [Size], limits: Limits) -> List<Stop> fails Misfit {
-  claim if succeeds {
-    every stop in result {
-      stop.point == 0 or stop.point == size or points.has(stop.point)
+// They're the item's ends and all of its split points, in order.
+pub spec fn are_stops_of(stops: [Stop], item: Item) -> Bool {
+  stops.size >= 2
+    and stops[0].point == 0
+    and stops[stops.size - 1].point == item.size
+    and (every stop in stops {
+      stop.point <= item.size and rules.is_boundary(item, stop.point)
+    })
+    and (every at, stop in stops {
+      every earlier in 0..at { stops[earlier].point < stop.point }
+    })
+    and every point in 0..=item.size {
+      if rules.is_boundary(item, point) { has_stop(stops, point) }
     }
-  }
+}
 
+pub spec fn gaps_fit(stops: [Stop], limits: Limits) -> Bool {
+  every at in 1..stops.size { stops[at].point - stops[at - 1].point <= limits.max_payload }
+}
+
+// Returns the stops of an item that lists these points. Fails if the item can never fit.
+pub fn list(index: Size, item: Item, points: [Size], limits: Limits) -> List<Stop> fails Misfit {
+  proved require item.size > 0 and item.splits is :at(listed) and listed == points
+  claim if succeeds { are_stops_of(result, item) and gaps_fit(result, limits) }
   claim if fails Misfit(misfit) {
-    misfit.item == item
-      and misfit.start <= misfit.end <= size
+    misfit.item == index
       and misfit.end - misfit.start > limits.max_payload
-      and every point in points { not misfit.start < point < misfit.end }
+      and rules.is_unsplittable(item, misfit.start, misfit.end)
   }
 
-  var inner = points.filter(point => 0 < point < size)
+  var stops = in_order(item, points)
+  for at in 1..stops.size {
+    (start, end) = (stops[at - 1].point, stops[at].point)
+    prove rules.is_unsplittable(item, start, end)
+    if end - start > limits.max_payload { fail Misfit { item: index, start, end } }
+  }
+
+  spec uncounted = stops
+  count_small_fragments(edit stops, limits)
+  proof same_points(uncounted, stops, item)
+  stops
+}
+
+proof fn same_points(before: [Stop], after: [Stop], item: Item) {
+  require are_stops_of(before, item), before.size == after.size
+  require every at, stop in after { stop.point == before[at].point }
+  claim are_stops_of(after, item)
+
+  prove every at, stop in before { has_stop(after, stop.point) } by {
+    prove after[at].point == stop.point
+  }
+}
+
+fn in_order(item: Item, points: [Size]) -> List<Stop> {
+  proved require item.size > 0 and item.splits is :at(listed) and listed == points
+  claim are_stops_of(result, item)
+
+  var inner = points.filter(point => 0 < point < item.size)
   inner.sort()
   inner.dedup()
+  prove every point in inner { 0 < point < item.size and rules.is_boundary(item, point) }
+  prove every point in 1..item.size {
+    if rules.is_boundary(item, point) { inner.has(point) }
+  }
+
+  prove every at, point in inner {
+    every earlier in 0..at { inner[earlier] < point }
+  }
 
   var stops = List<Stop>()
   stops.push(Stop { point: 0, small_after: 0 })
-  for point in inner { stops.push(Stop { point, small_after: 0 }) }
-  stops.push(Stop { point: size, small_after: 0 })
+  for done, point in inner {
+    invariant stops.size == done + 1 and stops[0].point == 0
+    invariant every at in 1..stops.size { stops[at].point == inner[at - 1] }
 
-  for at in 1..stops.size {
-    (start, end) = (stops[at - 1].point, stops[at].point)
-    if end - start > limits.max_payload { fail Misfit { item, start, end } }
+    stops.push(Stop { point, small_after: 0 })
   }
 
-  count_small_fragments(edit stops, limits)
+  stops.push(Stop { point: item.size, small_after: 0 })
+  prove every at, point in inner { has_stop(stops, point) } by {
+    prove stops[at + 1].point == point
+  }
+
+  prove has_stop(stops, 0) and has_stop(stops, item.size)
   stops
 }
 
@@ -102,4 +157,22 @@ pub fn longest_piece(stops: [Stop], limits: Limits, start: Size, room: Size) -> 
 // Whether the fragment between two stops isn't small, and adds no small ones later.
 fn is_useful(limits: Limits, from: Stop, to: Stop) -> Bool {
   to.point - from.point >= limits.min_fragment and to.small_after == from.small_after
+}
+
+// A stretch with no stop inside it lies within one gap, so a piece can span it.
+pub proof fn gaps_suffice(stops: [Stop], item: Item, limits: Limits) {
+  require are_stops_of(stops, item), gaps_fit(stops, limits)
+  claim limits.admit(item)
+
+  prove every start in 0..=item.size {
+    every end in start..=item.size {
+      if rules.is_unsplittable(item, start, end) { end - start <= limits.max_payload }
+    }
+  } by {
+    if stops.find_where(stop => stop.point > start) is some(at) {
+      prove stops[at - 1].point <= start and end <= stops[at].point
+    } else {
+      prove stops[1].point - stops[0].point <= limits.max_payload
+    }
+  }
 }

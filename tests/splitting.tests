@@ -77,3 +77,12 @@ test "a point past the item's end is refused" {
   items = [Item { size: 5 }, Item { size: 50, splits: :at([20, 51]) }]
   expect pack(usual, items) fails :point_past_end(1)
 }
+
+test "the first point past an end is refused, even after a misfit or in an empty item" {
+  items = [
+    Item { size: 500 },
+    Item { size: 0, splits: :at([1]) },
+    Item { size: 5, splits: :at([6]) },
+  ]
+  expect pack(usual, items) fails :point_past_end(1)
+}

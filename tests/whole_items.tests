@@ -63,3 +63,9 @@ test "a plan whose bytes can't be counted is refused" {
   expect pack(huge, List.filled(127, item)).usage.payload == 127 * Size.largest()
   expect pack(huge, List.filled(128, item)) fails :too_large
 }
+
+test "a misfit is reported even if the other items' plan would be too large" {
+  huge = Format { capacity: Size.largest(), header_size: 1 }
+  items = List.filled(128, Item { size: Size.largest() - 1 }) + of_sizes([Size.largest()])
+  expect pack(huge, items) fails :never_fit([misfit]) and misfit.item == 128
+}
