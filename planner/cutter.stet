@@ -8,6 +8,7 @@ import ./stops { Stop }
 
 // A fragment is small if it's under min_fragment, and no piece can be over max_payload.
 pub data Limits { min_fragment: PositiveSize, max_payload: Int }
+  where -Size.largest() <= max_payload <= Size.largest()
 
 pub fn Limits.of(format: Format) -> Limits {
   min_fragment = format.min_fragment else format.header_size

@@ -5,6 +5,9 @@
 import ../framefill { Item, Misfit }
 import ../rules
 import ./cutter { Limits }
+import ./cuts
+
+part proofs/stops
 
 // A split point or an end of the item, with the fewest small fragments that could follow it.
 pub data Stop { point: Size, small_after: Size }
@@ -33,10 +36,23 @@ pub spec fn gaps_fit(stops: [Stop], limits: Limits) -> Bool {
   every at in 1..stops.size { stops[at].point - stops[at - 1].point <= limits.max_payload }
 }
 
+spec fn is_counted(stop: Stop, item: Item, limits: Limits) -> Bool {
+  stop.point <= item.size
+    and rules.is_boundary(item, stop.point)
+    and stop.small_after == cuts.fewest_small(item, limits, stop.point)
+}
+
+// They're the stops of an item that can fit, with the right counts.
+pub spec fn describe(stops: [Stop], item: Item, limits: Limits) -> Bool {
+  are_stops_of(stops, item)
+    and gaps_fit(stops, limits)
+    and every stop in stops { is_counted(stop, item, limits) }
+}
+
 // Returns the stops of an item that lists these points. Fails if the item can never fit.
 pub fn list(index: Size, item: Item, points: [Size], limits: Limits) -> List<Stop> fails Misfit {
   proved require item.size > 0 and item.splits is :at(listed) and listed == points
-  claim if succeeds { are_stops_of(result, item) and gaps_fit(result, limits) }
+  claim if succeeds { describe(result, item, limits) }
   claim if fails Misfit(misfit) {
     misfit.item == index
       and misfit.end - misfit.start > limits.max_payload
@@ -46,29 +62,19 @@ pub fn list(index: Size, item: Item, points: [Size], limits: Limits) -> List<Sto
   var stops = in_order(item, points)
   for at in 1..stops.size {
     (start, end) = (stops[at - 1].point, stops[at].point)
-    prove rules.is_unsplittable(item, start, end)
+    proof gap_is_unsplittable(stops, item, at)
     if end - start > limits.max_payload { fail Misfit { item: index, start, end } }
   }
 
   spec uncounted = stops
-  count_small_fragments(edit stops, limits)
+  count_small_fragments(edit stops, proof_only(item), limits)
   proof same_points(uncounted, stops, item)
   stops
 }
 
-proof fn same_points(before: [Stop], after: [Stop], item: Item) {
-  require are_stops_of(before, item), before.size == after.size
-  require every at, stop in after { stop.point == before[at].point }
-  claim are_stops_of(after, item)
-
-  prove every at, stop in before { has_stop(after, stop.point) } by {
-    prove after[at].point == stop.point
-  }
-}
-
 fn in_order(item: Item, points: [Size]) -> List<Stop> {
   proved require item.size > 0 and item.splits is :at(listed) and listed == points
-  claim are_stops_of(result, item)
+  claim are_stops_of(result, item) and result[result.size - 1].small_after == 0
 
   var inner = points.filter(point => 0 < point < item.size)
   inner.sort()
@@ -102,22 +108,69 @@ fn in_order(item: Item, points: [Size]) -> List<Stop> {
 
 // Works back from the item's end. The best next stop is one that has the fewest small fragments
 // after it, and of those the furthest, since that's the least likely to make a small one now.
-fn count_small_fragments(edit stops: [Stop], limits: Limits) {
+fn count_small_fragments(edit stops: [Stop], item: ProofOnly<Item>, limits: Limits) {
+  proved require are_stops_of(stops, item) and gaps_fit(stops, limits)
+  proved require stops[stops.size - 1].small_after == 0
+  claim never panics
+  claim terminates
   claim every at, stop in stops { stop.point == (old stops)[at].point }
+  claim every stop in stops { is_counted(stop, item, limits) }
 
   // The stops within reach that are or could become the best, with the best in front.
   var candidates = Deque<Stop>()
   for at in reverse 0..stops.size - 1 {
-    (point, next) = (stops[at].point, stops[at + 1])
-    while candidates.last() is some(last) and last.small_after > next.small_after {
-      candidates.pop_back()
-    }
+    invariant every index, stop in stops { stop.point == (old stops)[index].point }
+    invariant every index in at..stops.size { is_counted(stops[index], item, limits) }
+    invariant are_candidates(candidates.items(), item, limits, stops[at].point)
 
-    candidates.push_back(next)
-    while candidates[0].point - point > limits.max_payload { candidates.pop_front() }
+    (point, next) = (stops[at].point, stops[at + 1])
+    prove point == (old stops)[at].point and next.point == (old stops)[at + 1].point
+    proof gap_is_unsplittable(old stops, item, at + 1)
+    spec before = candidates.items()
+    add_candidate(edit candidates, next)
+    spec added = candidates.items()
+    drop_beyond(edit candidates, point + limits.max_payload)
+    proof step_back(before, added, candidates.items(), item, limits, point, next)
 
     best = candidates[0]
+    proof first_is_best(candidates.items(), item, limits, point)
     stops[at].small_after = best.small_after + Int(best.point - point < limits.min_fragment)
+  }
+}
+
+// Adds a stop at the back, after dropping those that have more small fragments after them.
+fn add_candidate(edit candidates: Deque<Stop>, next: Stop) {
+  claim is_added(old candidates.items(), candidates.items(), next)
+
+  while candidates.last() is some(last) and last.small_after > next.small_after {
+    invariant candidates.items().is_prefix_of(old candidates.items())
+    invariant every at in candidates.size..old candidates.size {
+      (old candidates.items())[at].small_after > next.small_after
+    }
+
+    decreases candidates.size
+
+    candidates.pop_back()
+  }
+
+  candidates.push_back(next)
+}
+
+fn drop_beyond(edit candidates: Deque<Stop>, reach: Int) {
+  proved require candidates.size > 0 and candidates.items()[candidates.size - 1].point <= reach
+  claim is_dropped(old candidates.items(), candidates.items(), reach)
+
+  while candidates[0].point > reach {
+    invariant 0 < candidates.size <= old candidates.size
+    invariant candidates.items()
+      == (old candidates.items())[old candidates.size - candidates.size..]
+    invariant every at in 0..old candidates.size - candidates.size {
+      (old candidates.items())[at].point > reach
+    }
+
+    decreases candidates.size
+
+    candidates.pop_front()
   }
 }
 
@@ -157,22 +210,4 @@ pub fn longest_piece(stops: [Stop], limits: Limits, start: Size, room: Size) -> 
 // Whether the fragment between two stops isn't small, and adds no small ones later.
 fn is_useful(limits: Limits, from: Stop, to: Stop) -> Bool {
   to.point - from.point >= limits.min_fragment and to.small_after == from.small_after
-}
-
-// A stretch with no stop inside it lies within one gap, so a piece can span it.
-pub proof fn gaps_suffice(stops: [Stop], item: Item, limits: Limits) {
-  require are_stops_of(stops, item), gaps_fit(stops, limits)
-  claim limits.admit(item)
-
-  prove every start in 0..=item.size {
-    every end in start..=item.size {
-      if rules.is_unsplittable(item, start, end) { end - start <= limits.max_payload }
-    }
-  } by {
-    if stops.find_where(stop => stop.point > start) is some(at) {
-      prove stops[at - 1].point <= start and end <= stops[at].point
-    } else {
-      prove stops[1].point - stops[0].point <= limits.max_payload
-    }
-  }
 }

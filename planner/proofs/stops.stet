@@ -1,0 +1,127 @@
+// The lemmas behind the claims in stops.stet.
+part of stops
+
+proof fn same_points(before: [Stop], after: [Stop], item: Item) {
+  require are_stops_of(before, item), before.size == after.size
+  require every at, stop in after { stop.point == before[at].point }
+  claim are_stops_of(after, item)
+
+  prove every at, stop in before { has_stop(after, stop.point) } by {
+    prove after[at].point == stop.point
+  }
+}
+
+// From front to back, they get nearer and have no fewer small fragments after them.
+spec fn are_ranked(candidates: [Stop]) -> Bool {
+  every at, stop in candidates {
+    every earlier in 0..at {
+      candidates[earlier].point > stop.point and candidates[earlier].small_after <= stop.small_after
+    }
+  }
+}
+
+// One of them is at this point with no higher a count, or is nearer and has a lower one.
+spec fn stand_for(candidates: [Stop], point: Int, count: Int) -> Bool {
+  any stop in candidates {
+    stop.point <= point and stop.small_after + Int(stop.point < point) <= count
+  }
+}
+
+spec fn are_candidates(candidates: [Stop], item: Item, limits: Limits, start: Int) -> Bool {
+  are_ranked(candidates)
+    and (every stop in candidates {
+      is_counted(stop, item, limits) and cuts.is_possible(item, limits, start, stop.point)
+    })
+    and every end in start + 1..=item.size {
+      if cuts.is_possible(item, limits, start, end) {
+        stand_for(candidates, end, cuts.fewest_small(item, limits, end))
+      }
+    }
+}
+
+spec fn is_added(before: [Stop], after: [Stop], next: Stop) -> Bool {
+  kept = after.size - 1
+  0 <= kept <= before.size
+    and after[kept] == next
+    and (every at in 0..kept { after[at] == before[at] })
+    and (kept == 0 or before[kept - 1].small_after <= next.small_after)
+    and every at in kept..before.size { before[at].small_after > next.small_after }
+}
+
+spec fn is_dropped(before: [Stop], after: [Stop], reach: Int) -> Bool {
+  0 < after.size <= before.size
+    and after == before[before.size - after.size..]
+    and after[0].point <= reach
+    and every at in 0..before.size - after.size { before[at].point > reach }
+}
+
+proof fn step_back(
+  before: [Stop],
+  added: [Stop],
+  after: [Stop],
+  item: Item,
+  limits: Limits,
+  point: Int,
+  next: Stop,
+) {
+  require are_candidates(before, item, limits, next.point), is_counted(next, item, limits)
+  require cuts.is_possible(item, limits, point, next.point),
+    rules.is_unsplittable(item, point, next.point)
+  require is_added(before, added, next), is_dropped(added, after, point + limits.max_payload)
+  claim are_candidates(after, item, limits, point)
+
+  prove are_ranked(added)
+  prove are_ranked(after)
+  prove every stop in added { is_counted(stop, item, limits) and stop.point > point }
+  prove every end in point + 1..=item.size {
+    if cuts.is_possible(item, limits, point, end) {
+      stand_for(after, end, cuts.fewest_small(item, limits, end))
+    }
+  } by {
+    count = cuts.fewest_small(item, limits, end)
+    prove end == next.point or cuts.is_possible(item, limits, next.point, end)
+    prove stand_for(added, end, count) by {
+      if before.find_where(
+        stop => stop.point <= end and stop.small_after + Int(stop.point < end) <= count
+      ) is some(at) {
+        prove added[min(at, added.size - 1)].point <= end
+      }
+    }
+
+    if added.find_where(
+      stop => stop.point <= end and stop.small_after + Int(stop.point < end) <= count
+    ) is some(at) {
+      prove after[at - (added.size - after.size)] == added[at]
+    }
+  }
+}
+
+proof fn first_is_best(candidates: [Stop], item: Item, limits: Limits, start: Int) {
+  require are_candidates(candidates, item, limits, start), candidates.size > 0
+  claim cuts.is_thrifty(item, limits, start, candidates[0].point)
+
+  cuts.best_is_thrifty(item, limits, start, candidates[0].point)
+}
+
+proof fn gap_is_unsplittable(stops: [Stop], item: Item, at: Int) {
+  require are_stops_of(stops, item), 1 <= at < stops.size
+  claim rules.is_unsplittable(item, stops[at - 1].point, stops[at].point)
+}
+
+// A stretch with no stop inside it lies within one gap, so a piece can span it.
+pub proof fn gaps_suffice(stops: [Stop], item: Item, limits: Limits) {
+  require are_stops_of(stops, item), gaps_fit(stops, limits)
+  claim limits.admit(item)
+
+  prove every start in 0..=item.size {
+    every end in start..=item.size {
+      if rules.is_unsplittable(item, start, end) { end - start <= limits.max_payload }
+    }
+  } by {
+    if stops.find_where(stop => stop.point > start) is some(at) {
+      prove stops[at - 1].point <= start and end <= stops[at].point
+    } else {
+      prove stops[1].point - stops[0].point <= limits.max_payload
+    }
+  }
+}
