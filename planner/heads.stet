@@ -1,0 +1,163 @@
+// Keeps track of which items may be sent next, and finds one for a gap.
+import ./cutter { Cutter, Limits }
+import ./needs { Needs, absent }
+
+// The first unfinished item of each stream, by its cutter's index. No other item can be chosen,
+// which is what keeps each stream in order.
+pub type Heads {
+  // The room that each needs for all that it has left, and for its shortest piece.
+  whole: Needs,
+  partial: Needs,
+  next_in_stream: List<Size?>,
+  pub readonly streams: ProofOnly<List<Int>>,
+  pub readonly finished: ProofOnly<List<Bool>>,
+}
+
+// This item isn't finished, and the earlier ones of its stream are.
+pub spec fn Heads.has(self, index: Int) -> Bool { is_head(@streams, @finished, index) }
+
+pub spec fn is_head(streams: [Int], finished: [Bool], index: Int) -> Bool {
+  0 <= index < streams.size == finished.size
+    and not finished[index]
+    and every earlier in 0..index { streams[earlier] != streams[index] or finished[earlier] }
+}
+
+pub spec fn Heads.is_sound(self) -> Bool {
+  @streams.size == @finished.size <= @whole.row().size == @partial.row().size
+    and are_links(@next_in_stream, @streams, @streams.size)
+    and finish_in_order(@streams, @finished)
+    and every index in 0..@whole.row().size {
+      if @has(index) {
+        @whole.row()[index] <= Size.largest()
+      } else {
+        @whole.row()[index] == absent and @partial.row()[index] == absent
+      }
+    }
+}
+
+// Each link leads to the next item of the same stream, if that's one of the first count items.
+spec fn are_links(links: [Size?], streams: [Int], count: Int) -> Bool {
+  count <= links.size == streams.size and every index, link in links {
+    (if link is some(next) { index < next < count and streams[next] == streams[index] })
+      and every between in index + 1..(link else count) { streams[between] != streams[index] }
+  }
+}
+
+spec fn finish_in_order(streams: [Int], finished: [Bool]) -> Bool {
+  streams.size == finished.size and every index in 0..streams.size {
+    every earlier in 0..index {
+      if finished[index] and streams[earlier] == streams[index] { finished[earlier] }
+    }
+  }
+}
+
+pub fn Heads.new(cutters: [Cutter], limits: Limits) -> Heads {
+  claim result.is_sound()
+  claim result.streams == cutters.map(cutter => cutter.stream)
+  claim every is_finished in result.finished { not is_finished }
+
+  var heads = Heads {
+    whole: Needs(cutters.size),
+    partial: Needs(cutters.size),
+    next_in_stream: List.filled<Size?>(cutters.size, none),
+    streams: proof_only(cutters.map(cutter => cutter.stream)),
+    finished: proof_only(cutters.map(_ => false)),
+  }
+
+  var latest = Map<Int, Size>()
+  for index, cutter in cutters {
+    invariant heads.streams == cutters.map(each => each.stream)
+      and heads.finished == cutters.map(_ => false)
+    invariant cutters.size <= heads.whole.row().size == heads.partial.row().size
+    invariant are_links(heads.next_in_stream, heads.streams, index)
+    invariant every stream, last in latest { last < index and cutters[last].stream == stream }
+    invariant every done in 0..index {
+      latest.get(cutters[done].stream) is some(last) and done <= last
+    }
+
+    invariant every at in 0..heads.whole.row().size {
+      if at < index and heads.has(at) {
+        heads.whole.row()[at] <= Size.largest()
+      } else {
+        heads.whole.row()[at] == absent and heads.partial.row()[at] == absent
+      }
+    }
+
+    match latest.put(cutter.stream, index) {
+      some(previous) => heads.next_in_stream[previous] = index
+      none => heads.set_needs(index, cutter, limits)
+    }
+  }
+
+  heads
+}
+
+pub fn Heads.earliest(self) -> Size? {
+  proved require @is_sound()
+  claim if result is some(index) {
+    @has(index)
+  } else {
+    every is_finished in @finished { is_finished }
+  }
+
+  proof some_item_is_a_head(@streams, @finished)
+  @whole.first_within(Size.largest())
+}
+
+// Finishing an item costs no extra header, so that comes before splitting one.
+pub fn Heads.best_for(self, room: Int) -> Size? {
+  proved require @is_sound()
+  claim if result is some(index) { @has(index) }
+
+  if room < 0 { return none }
+  @whole.first_within(room) else @partial.first_within(room)
+}
+
+// Notes what an item needs now that a piece has been cut from it.
+pub fn Heads.update(edit self, index: Size, cutter: Cutter, limits: Limits) {
+  proved require @is_sound() and @has(index)
+  claim @is_sound() and @streams == old @streams and @finished == old @finished
+
+  @set_needs(index, cutter, limits)
+}
+
+pub fn Heads.finish(edit self, index: Size, cutters: [Cutter], limits: Limits) {
+  proved require @is_sound() and @has(index)
+  claim @is_sound() and @streams == old @streams
+  claim @finished == (old @finished).with_item_at(index, true)
+
+  proof next_takes_over(@next_in_stream, @streams, @finished, index)
+
+  // With the next item in first, the trees usually change only near their leaves.
+  if @next_in_stream[index] is some(next) { @set_needs(next, cutters[next], limits) }
+  @whole.remove(index)
+  @partial.remove(index)
+  @finished = proof_only(@finished.with_item_at(index, true))
+}
+
+fn Heads.set_needs(edit self, index: Size, cutter: Cutter, limits: Limits) {
+  @whole.put(index, cutter.rest())
+  @partial.put(index, cutter.least_room(limits))
+}
+
+proof fn some_item_is_a_head(streams: [Int], finished: [Bool]) {
+  require streams.size == finished.size
+  claim if finished.find(false) is some(first) {
+    is_head(streams, finished, first)
+  } else {
+    every is_finished in finished { is_finished }
+  }
+}
+
+proof fn next_takes_over(links: [Size?], streams: [Int], finished: [Bool], index: Int) {
+  require are_links(links, streams, streams.size), finish_in_order(streams, finished)
+  require is_head(streams, finished, index)
+
+  spec after = finished.with_item_at(index, true)
+  claim finish_in_order(streams, after)
+  claim every other in 0..streams.size {
+    is_head(streams, after, other)
+      == (other != index and is_head(streams, finished, other)
+        or links[index] is some(next) and next == other)
+  }
+}
