@@ -149,7 +149,7 @@ pub fn pack_what_fits(format: Format, items: [Item]) -> (Plan, List<Misfit>) fai
 fn prepare(format: Format, items: [Item]) -> (List<Cutter>, List<Misfit>) fails PackError {
   claim succeeds == rules.has_valid_points(items)
   claim if succeeds {
-    every cutter in result.0 { cutter.suits(items) }
+    every cutter in result.0 { cutter.suits(items, Limits.of(format)) }
   }
 
   claim if succeeds { rules.lists_misfits(format, items, result.1) }
@@ -161,7 +161,7 @@ fn prepare(format: Format, items: [Item]) -> (List<Cutter>, List<Misfit>) fails 
   var cutters = List<Cutter>(), misfits = List<Misfit>()
   for index, item in items {
     invariant rules.has_valid_points(items[..index])
-    invariant every cutter in cutters { cutter.suits(items) }
+    invariant every cutter in cutters { cutter.suits(items, Limits.of(format)) }
     invariant every misfit in misfits {
       misfit.item < index and rules.can_never_fit(format, items, misfit)
     }
@@ -184,7 +184,7 @@ fn prepare(format: Format, items: [Item]) -> (List<Cutter>, List<Misfit>) fails 
 
 fn plan_frames(format: Format, items: [Item], take cutters: List<Cutter>, misfits: [Misfit]) -> Plan
     fails PackError {
-  proved require every cutter in cutters { cutter.suits(items) }
+  proved require every cutter in cutters { cutter.suits(items, Limits.of(format)) }
   claim if succeeds { rules.has_sound_frames(format, result) }
   claim if succeeds { rules.splits_legally(items, result) }
   claim if succeeds { rules.covers_items(items, result.pieces(), misfits) }

@@ -61,6 +61,12 @@ pub spec fn is_allowed(item: Item, limits: Limits, start: Int, end: Int) -> Bool
       or is_longest(item, limits, start, end, limits.max_payload))
 }
 
+// It's the length of the shortest piece that's allowed.
+pub spec fn is_shortest_cut(item: Item, limits: Limits, start: Int, length: Int) -> Bool {
+  is_allowed(item, limits, start, start + length)
+    and every end in start + 1..start + length { not is_allowed(item, limits, start, end) }
+}
+
 // It's the length of the longest piece that's allowed in this room, or none if there's no such
 // piece.
 pub spec fn is_best_cut(item: Item, limits: Limits, start: Int, room: Int, cut: Size?) -> Bool {
@@ -114,4 +120,23 @@ proof fn bound_holds(item: Item, limits: Limits, start: Int, bound: Int, last: I
   claim bound <= fewest_ending_by(item, limits, start, last)
 
   if last > start { bound_holds(item, limits, start, bound, last - 1) }
+}
+
+// If any piece is possible, then one is thrifty.
+pub proof fn one_is_thrifty(item: Item, limits: Limits, start: Int, possible: Int) {
+  require is_possible(item, limits, start, possible)
+  claim any end in start + 1..=item.size { is_thrifty(item, limits, start, end) }
+
+  none_does_better(item, limits, start, possible)
+  bound = fewest_small(item, limits, start)
+  if not any end in start + 1..=item.size { is_thrifty(item, limits, start, end) } {
+    prove every end in start + 1..=item.size {
+      if is_possible(item, limits, start, end) { bound < fewest_through(item, limits, start, end) }
+    } by {
+      none_does_better(item, limits, start, end)
+      prove not is_thrifty(item, limits, start, end)
+    }
+
+    bound_holds(item, limits, start, bound + 1, item.size)
+  }
 }

@@ -37,16 +37,27 @@ pub proof fn limits_match(format: Format, item: Item) {
 type Points = grid(PositiveSize) | listed(List<Stop>)
 
 // The bytes before start have been cut off.
-pub type Cutter { item: Size, pub readonly stream: Int, size: Size, start: Size, points: Points }
+pub type Cutter {
+  pub readonly item: Size,
+  pub readonly stream: Int,
+  size: Size,
+  pub readonly start: Size,
+  points: Points,
+}
 
-// It's for one of these items, and every point that it can reach is one that the item allows.
-pub spec fn Cutter.suits(self, items: [Item]) -> Bool {
+// It's for one of these items, which can fit, and it has a piece left to cut from a permitted
+// point.
+pub spec fn Cutter.suits(self, items: [Item], limits: Limits) -> Bool {
   @item < items.size
     and @size == items[@item].size
+    and @stream == items[@item].stream
+    and @start < max(@size, 1)
     and rules.is_boundary(items[@item], @start)
     and match @points {
-      :grid(step) => (@start % step == 0 or @start == @size) and step == grid_step(items[@item])
-      :listed(listed) => every stop in listed { rules.is_boundary(items[@item], stop.point) }
+      :grid(step) => @start % step == 0
+        and step == grid_step(items[@item])
+        and min(step, @size) <= limits.max_payload
+      :listed(listed) => stops.describe(listed, items[@item], limits)
     }
 }
 
@@ -92,20 +103,25 @@ pub fn Cutter.new(index: Size, item: Item, limits: Limits) -> Cutter fails Misfi
 pub fn Cutter.rest(self) -> Size { @size - @start }
 
 // The least room in which `cut` succeeds.
-pub fn Cutter.least_room(self, limits: Limits) -> Size {
+pub fn Cutter.least_room(self, items: ProofOnly<[Item]>, limits: Limits) -> Size {
+  proved require @suits(items, limits)
+
   match @points {
     :grid(step) => grid.shortest_piece(step, limits, @rest())
-    :listed(listed) => stops.shortest_piece(listed, limits, @start)
+    :listed(listed) => stops.shortest_piece(listed, proof_only(items[@item]), limits, @start)
   }
 }
 
 // Cuts off the longest piece that's allowed and fits the room, which is all the rest if that fits.
-pub fn Cutter.cut(edit self, limits: Limits, room: Size) -> Part? {
+pub fn Cutter.cut(edit self, items: ProofOnly<[Item]>, limits: Limits, room: Size) -> Part? {
+  proved require @suits(items, limits) and room <= limits.max_payload
   claim if result is some(part) { part.size() <= room }
+  claim if result is some(part) { rules.is_legal_span(items, part.item, part.start, part.end) }
+  claim @start <= @size and if @start < @size { @suits(items, limits) }
 
   length = try match @points {
     :grid(step) => grid.longest_piece(step, limits, @rest(), room)
-    :listed(listed) => stops.longest_piece(listed, limits, @start, room)
+    :listed(listed) => stops.longest_piece(listed, proof_only(items[@item]), limits, @start, room)
   }
 
   part = Part { item: @item, start: @start, end: @start + length }

@@ -1,4 +1,5 @@
 // Keeps track of which items may be sent next, and finds one for a gap.
+import ../framefill { Item }
 import ./cutter { Cutter, Limits }
 import ./needs { Needs, absent }
 
@@ -51,7 +52,8 @@ spec fn finish_in_order(streams: [Int], finished: [Bool]) -> Bool {
   }
 }
 
-pub fn Heads.new(cutters: [Cutter], limits: Limits) -> Heads {
+pub fn Heads.new(cutters: [Cutter], items: ProofOnly<[Item]>, limits: Limits) -> Heads {
+  proved require every cutter in cutters { cutter.suits(items, limits) }
   claim result.is_sound()
   claim result.streams == cutters.map(cutter => cutter.stream)
   claim every is_finished in result.finished { not is_finished }
@@ -85,7 +87,7 @@ pub fn Heads.new(cutters: [Cutter], limits: Limits) -> Heads {
 
     match latest.put(cutter.stream, index) {
       some(previous) => heads.next_in_stream[previous] = index
-      none => heads.set_needs(index, cutter, limits)
+      none => heads.set_needs(index, cutter, items, limits)
     }
   }
 
@@ -114,30 +116,54 @@ pub fn Heads.best_for(self, room: Int) -> Size? {
 }
 
 // Notes what an item needs now that a piece has been cut from it.
-pub fn Heads.update(edit self, index: Size, cutter: Cutter, limits: Limits) {
-  proved require @is_sound() and @has(index)
+pub fn Heads.update(
+  edit self,
+  index: Size,
+  cutter: Cutter,
+  items: ProofOnly<[Item]>,
+  limits: Limits,
+) {
+  proved require @is_sound() and @has(index) and cutter.suits(items, limits)
   claim @is_sound() and @streams == old @streams and @finished == old @finished
 
-  @set_needs(index, cutter, limits)
+  @set_needs(index, cutter, items, limits)
 }
 
-pub fn Heads.finish(edit self, index: Size, cutters: [Cutter], limits: Limits) {
-  proved require @is_sound() and @has(index)
+pub fn Heads.finish(
+  edit self,
+  index: Size,
+  cutters: [Cutter],
+  items: ProofOnly<[Item]>,
+  limits: Limits,
+) {
+  proved require @is_sound() and @has(index) and cutters.size == @finished.size
+  proved require every at, cutter in cutters {
+    at == index or @finished[at] or cutter.suits(items, limits)
+  }
+
   claim @is_sound() and @streams == old @streams
   claim @finished == (old @finished).with_item_at(index, true)
 
   proof next_takes_over(@next_in_stream, @streams, @finished, index)
 
   // With the next item in first, the trees usually change only near their leaves.
-  if @next_in_stream[index] is some(next) { @set_needs(next, cutters[next], limits) }
+  if @next_in_stream[index] is some(next) { @set_needs(next, cutters[next], items, limits) }
   @whole.remove(index)
   @partial.remove(index)
   @finished = proof_only(@finished.with_item_at(index, true))
 }
 
-fn Heads.set_needs(edit self, index: Size, cutter: Cutter, limits: Limits) {
+fn Heads.set_needs(
+  edit self,
+  index: Size,
+  cutter: Cutter,
+  items: ProofOnly<[Item]>,
+  limits: Limits,
+) {
+  proved require cutter.suits(items, limits)
+
   @whole.put(index, cutter.rest())
-  @partial.put(index, cutter.least_room(limits))
+  @partial.put(index, cutter.least_room(items, limits))
 }
 
 proof fn some_item_is_a_head(streams: [Int], finished: [Bool]) {

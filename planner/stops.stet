@@ -175,36 +175,90 @@ fn drop_beyond(edit candidates: Deque<Stop>, reach: Int) {
 }
 
 // The length of the shortest piece that `longest_piece` returns for any room.
-pub fn shortest_piece(stops: [Stop], limits: Limits, start: Size) -> Size {
-  claim has_stop(stops, start + result)
+pub fn shortest_piece(stops: [Stop], item: ProofOnly<Item>, limits: Limits, start: Size) -> Size {
+  proved require describe(stops, item, limits)
+    and start < item.size
+    and rules.is_boundary(item, start)
+  claim never panics
+  claim cuts.is_shortest_cut(item, limits, start, result)
 
-  at = stops.partition_point(stop => stop.point < start)
+  at = position(stops, item, start)
   var forced: Size? = none
-  for stop in stops[at + 1..] {
+  for next in at + 1..stops.size {
+    invariant every done in at + 1..next {
+      length = stops[done].point - start
+      if cuts.is_thrifty(item, limits, start, stops[done].point) {
+        length < limits.min_fragment and forced is some(longest) and length <= longest
+      }
+    }
+
+    invariant if forced is some(length) {
+      length < limits.min_fragment and cuts.is_thrifty(item, limits, start, start + length)
+    }
+
+    stop = stops[next]
     length = stop.point - start
     if length > limits.max_payload { break }
+    proof cuts.none_does_better(item, limits, start, stop.point)
     if is_useful(limits, stops[at], stop) { return length }
     if stop.small_after < stops[at].small_after { forced = length }
   }
 
   // No cut avoids a small fragment here, so make the longest that leaves fewer for later.
+  prove cuts.is_possible(item, limits, start, stops[at + 1].point)
+  proof cuts.one_is_thrifty(item, limits, start, stops[at + 1].point)
+  prove every end in start + 1..=item.size {
+    if cuts.is_thrifty(item, limits, start, end) {
+      forced is some(longest) and end - start <= longest
+    }
+  }
+
   forced else panic("a stop's count of small fragments came from no later stop")
 }
 
 // The length of the longest piece that fits the room and leads to no needless small fragment.
-pub fn longest_piece(stops: [Stop], limits: Limits, start: Size, room: Size) -> Size? {
-  claim if result is some(length) { length <= room and has_stop(stops, start + length) }
+pub fn longest_piece(
+  stops: [Stop],
+  item: ProofOnly<Item>,
+  limits: Limits,
+  start: Size,
+  room: Size,
+) -> Size? {
+  proved require describe(stops, item, limits)
+    and start < item.size
+    and rules.is_boundary(item, start)
+  proved require room <= limits.max_payload
+  claim never panics
+  claim cuts.is_best_cut(item, limits, start, room, result)
 
-  var longest = shortest_piece(stops, limits, start)
+  var longest = shortest_piece(stops, item, limits, start)
   if longest > room { return none }
 
-  at = stops.partition_point(stop => stop.point < start)
-  for stop in stops[at + 1..] {
+  spec shortest = longest
+  at = position(stops, item, start)
+  for next in at + 1..stops.size {
+    invariant longest <= room and cuts.is_thrifty(item, limits, start, start + longest)
+    invariant longest == shortest
+      or (shortest < longest and start + longest <= stops[next - 1].point)
+    invariant every done in at + 1..next {
+      if cuts.is_thrifty(item, limits, start, stops[done].point) {
+        stops[done].point - start <= longest
+      }
+    }
+
+    stop = stops[next]
     if stop.point - start > room { break }
     if is_useful(limits, stops[at], stop) { longest = stop.point - start }
   }
 
   longest
+}
+
+fn position(stops: [Stop], item: ProofOnly<Item>, start: Size) -> Size {
+  proved require are_stops_of(stops, item) and start < item.size and rules.is_boundary(item, start)
+  claim result < stops.size - 1 and stops[result].point == start
+
+  stops.partition_point(stop => stop.point < start)
 }
 
 // Whether the fragment between two stops isn't small, and adds no small ones later.
