@@ -24,6 +24,7 @@ pub type Blocks {
 pub fn Blocks.new(step: PositiveSize, limits: Limits, rest: PositiveSize) -> Blocks {
   proved require step <= limits.max_payload
   claim never panics
+  claim result.measure(step, limits, rest)
 
   count = rest.ceil_div(step)
   missing = count * step - rest
@@ -34,6 +35,16 @@ pub fn Blocks.new(step: PositiveSize, limits: Limits, rest: PositiveSize) -> Blo
     min_last: (limits.min_fragment + missing).ceil_div(step),
     max_last: (limits.max_payload + missing) / step,
   }
+}
+
+// These are the right numbers of blocks for that many bytes.
+pub spec fn Blocks.measure(self, step: Int, limits: Limits, rest: Int) -> Bool {
+  missing = @count * step - rest
+  0 <= missing < step
+    and (@min_inner - 1) * step < limits.min_fragment <= @min_inner * step
+    and @max_inner * step <= limits.max_payload < (@max_inner + 1) * step
+    and (@min_last - 1) * step < limits.min_fragment + missing <= @min_last * step
+    and @max_last * step <= limits.max_payload + missing < (@max_last + 1) * step
 }
 
 // A piece could have the first `cut` of the last `count` blocks, if it had a frame to itself.
@@ -71,6 +82,13 @@ pub spec fn Blocks.is_shortest(self, cut: Int) -> Bool {
       or every longer in cut + 1..=@count { not @is_thrifty(@count, longer) })
 }
 
+// It's the longest thrifty cut that has no more blocks than fit.
+pub spec fn Blocks.is_longest(self, cut: Int, fitting: Int) -> Bool {
+  cut <= fitting
+    and @is_thrifty(@count, cut)
+    and every longer in cut + 1..=fitting { not @is_thrifty(@count, longer) }
+}
+
 // The number of blocks in the shortest piece that's allowed.
 pub fn Blocks.shortest_cut(self) -> Size {
   claim never panics
@@ -95,13 +113,7 @@ pub fn Blocks.shortest_cut(self) -> Size {
 pub fn Blocks.longest_cut(self, fitting: Size) -> Size? {
   proved require 1 <= fitting < @count and fitting <= @max_inner
   claim never panics
-  claim if result is some(cut) {
-    cut <= fitting
-      and @is_thrifty(@count, cut)
-      and every longer in cut + 1..=fitting { not @is_thrifty(@count, longer) }
-  } else {
-    @shortest_cut() > fitting
-  }
+  claim if result is some(cut) { @is_longest(cut, fitting) } else { @shortest_cut() > fitting }
 
   if @has_only_small_cuts() {
     proof forced_is_shortest(self)

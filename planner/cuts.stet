@@ -140,3 +140,11 @@ pub proof fn one_is_thrifty(item: Item, limits: Limits, start: Int, possible: In
     bound_holds(item, limits, start, bound + 1, item.size)
   }
 }
+
+// If all the rest fits a frame, then splitting it can't do better.
+pub proof fn rest_is_thrifty(item: Item, limits: Limits, start: Int) {
+  require is_possible(item, limits, start, item.size)
+  claim is_thrifty(item, limits, start, item.size)
+
+  best_is_thrifty(item, limits, start, item.size)
+}

@@ -2,6 +2,7 @@
 // those allow.
 import ../framefill { Format, Item, Misfit, PositiveSize }
 import ../rules
+import ./cuts
 import ./draft { Part }
 import ./grid
 import ./stops { Stop }
@@ -54,19 +55,10 @@ pub spec fn Cutter.suits(self, items: [Item], limits: Limits) -> Bool {
     and @start < max(@size, 1)
     and rules.is_boundary(items[@item], @start)
     and match @points {
-      :grid(step) => @start % step == 0
-        and step == grid_step(items[@item])
-        and min(step, @size) <= limits.max_payload
+      :grid(step) => min(step, @size) <= limits.max_payload
+        and (@size == 0 or grid.is_on_grid(items[@item], step, @start))
       :listed(listed) => stops.describe(listed, items[@item], limits)
     }
-}
-
-spec fn grid_step(item: Item) -> Int {
-  match item.splits {
-    :anywhere => 1
-    :multiples_of(step) => step
-    :nowhere | :at(_) => max(item.size, 1)
-  }
 }
 
 // Fails if the item can never fit.
@@ -92,7 +84,7 @@ pub fn Cutter.new(index: Size, item: Item, limits: Limits) -> Cutter fails Misfi
 
   proof {
     match points {
-      :grid(step) => one_step_suffices(item, limits, step)
+      :grid(step) => grid.one_step_suffices(item, limits, step)
       :listed(listed) => stops.gaps_suffice(listed, item, limits)
     }
   }
@@ -102,12 +94,21 @@ pub fn Cutter.new(index: Size, item: Item, limits: Limits) -> Cutter fails Misfi
 
 pub fn Cutter.rest(self) -> Size { @size - @start }
 
+// It can cut a piece that fits this room.
+pub spec fn Cutter.accepts(self, items: [Item], limits: Limits, room: Int) -> Bool {
+  @item < items.size
+    and (@size - @start <= room or any end in @start + 1..=@start + room {
+      cuts.is_allowed(items[@item], limits, @start, end)
+    })
+}
+
 // The least room in which `cut` succeeds.
 pub fn Cutter.least_room(self, items: ProofOnly<[Item]>, limits: Limits) -> Size {
   proved require @suits(items, limits)
+  claim @accepts(items, limits, result) and result <= limits.max_payload
 
   match @points {
-    :grid(step) => grid.shortest_piece(step, limits, @rest())
+    :grid(step) => grid.shortest_piece(step, proof_only(items[@item]), limits, @rest())
     :listed(listed) => stops.shortest_piece(listed, proof_only(items[@item]), limits, @start)
   }
 }
@@ -115,32 +116,23 @@ pub fn Cutter.least_room(self, items: ProofOnly<[Item]>, limits: Limits) -> Size
 // Cuts off the longest piece that's allowed and fits the room, which is all the rest if that fits.
 pub fn Cutter.cut(edit self, items: ProofOnly<[Item]>, limits: Limits, room: Size) -> Part? {
   proved require @suits(items, limits) and room <= limits.max_payload
+  claim if (old self).accepts(items, limits, room) { result is not none }
   claim if result is some(part) { part.size() <= room }
+  claim if result is some(part) {
+    part == Part { item: @item, start: old @start, end: @start }
+      and (@size == 0 or cuts.is_best_cut(items[@item], limits, part.start, room, part.size()))
+  }
+
   claim if result is some(part) { rules.is_legal_span(items, part.item, part.start, part.end) }
   claim @start <= @size and if @start < @size { @suits(items, limits) }
 
+  proof if 0 < @size - @start <= room { cuts.rest_is_thrifty(items[@item], limits, @start) }
   length = try match @points {
-    :grid(step) => grid.longest_piece(step, limits, @rest(), room)
+    :grid(step) => grid.longest_piece(step, proof_only(items[@item]), limits, @rest(), room)
     :listed(listed) => stops.longest_piece(listed, proof_only(items[@item]), limits, @start, room)
   }
 
   part = Part { item: @item, start: @start, end: @start + length }
   @start = part.end
   part
-}
-
-proof fn one_step_suffices(item: Item, limits: Limits, step: PositiveSize) {
-  require step == grid_step(item), item.size == 0 or item.splits is not :at(_)
-  require min(step, item.size) <= limits.max_payload
-  claim limits.admit(item)
-
-  prove every start in 0..=item.size {
-    every end in start..=item.size {
-      if rules.is_unsplittable(item, start, end) { end - start <= limits.max_payload }
-    }
-  } by {
-    next = (start / step + 1) * step
-    prove start < next <= start + step and next % step == 0
-    prove next >= end or rules.is_boundary(item, next)
-  }
 }
