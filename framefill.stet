@@ -148,10 +148,7 @@ pub fn pack_what_fits(format: Format, items: [Item]) -> (Plan, List<Misfit>) fai
 // Makes a cutter for each item that can fit, and a misfit for each of the others.
 fn prepare(format: Format, items: [Item]) -> (List<Cutter>, List<Misfit>) fails PackError {
   claim succeeds == rules.has_valid_points(items)
-  claim if succeeds {
-    every cutter in result.0 { cutter.suits(items, Limits.of(format)) }
-  }
-
+  claim if succeeds { cutter.are_ready(result.0, items, Limits.of(format)) }
   claim if succeeds { rules.lists_misfits(format, items, result.1) }
   claim if fails PackError(error) {
     error is :point_past_end(_) and rules.is_justified(format, items, error)
@@ -161,7 +158,15 @@ fn prepare(format: Format, items: [Item]) -> (List<Cutter>, List<Misfit>) fails 
   var cutters = List<Cutter>(), misfits = List<Misfit>()
   for index, item in items {
     invariant rules.has_valid_points(items[..index])
-    invariant every cutter in cutters { cutter.suits(items, Limits.of(format)) }
+    invariant cutter.are_in_order(cutters, items, limits)
+    invariant every made in cutters {
+      made.item < index and made.start == 0 and made.suits(items, limits)
+    }
+
+    invariant every done in 0..index {
+      if limits.admit(items[done]) { cutter.has_one_for(cutters, done) }
+    }
+
     invariant every misfit in misfits {
       misfit.item < index and rules.can_never_fit(format, items, misfit)
     }
@@ -184,7 +189,7 @@ fn prepare(format: Format, items: [Item]) -> (List<Cutter>, List<Misfit>) fails 
 
 fn plan_frames(format: Format, items: [Item], take cutters: List<Cutter>, misfits: [Misfit]) -> Plan
     fails PackError {
-  proved require every cutter in cutters { cutter.suits(items, Limits.of(format)) }
+  proved require cutter.are_ready(cutters, items, Limits.of(format))
   claim if succeeds { rules.has_sound_frames(format, result) }
   claim if succeeds { rules.splits_legally(items, result) }
   claim if succeeds { rules.covers_items(items, result.pieces(), misfits) }

@@ -148,3 +148,24 @@ pub proof fn rest_is_thrifty(item: Item, limits: Limits, start: Int) {
 
   best_is_thrifty(item, limits, start, item.size)
 }
+
+// Two thrifty pieces in a row make one, if a frame can hold it.
+pub proof fn joins_are_thrifty(item: Item, limits: Limits, start: Int, middle: Int, end: Int) {
+  require is_thrifty(item, limits, start, middle), is_thrifty(item, limits, middle, end)
+  require end - start <= limits.max_payload
+  claim is_thrifty(item, limits, start, end)
+
+  none_does_better(item, limits, start, end)
+}
+
+// So the room that's left after the longest piece is too little for another.
+pub proof fn nothing_follows(item: Item, limits: Limits, start: Int, middle: Int, room: Int) {
+  require middle == item.size or is_thrifty(item, limits, start, middle)
+  require is_longest(item, limits, start, middle, room), room <= limits.max_payload
+  claim middle == item.size or item.size - start > room
+  claim every end in middle + 1..=start + room { not is_thrifty(item, limits, middle, end) } by {
+    if is_thrifty(item, limits, middle, end) { joins_are_thrifty(item, limits, start, middle, end) }
+  }
+
+  if middle < item.size and item.size - start <= room { rest_is_thrifty(item, limits, start) }
+}

@@ -61,6 +61,28 @@ pub spec fn Cutter.suits(self, items: [Item], limits: Limits) -> Bool {
     }
 }
 
+// They're for items that can fit, in the order that those were given.
+pub spec fn are_in_order(cutters: [Cutter], items: [Item], limits: Limits) -> Bool {
+  every at, cutter in cutters {
+    cutter.item < items.size
+      and limits.admit(items[cutter.item])
+      and every earlier in 0..at { cutters[earlier].item < cutter.item }
+  }
+}
+
+pub spec fn has_one_for(cutters: [Cutter], item: Int) -> Bool {
+  any cutter in cutters { cutter.item == item }
+}
+
+// There's one for each item that can fit, and nothing has been cut yet.
+pub spec fn are_ready(cutters: [Cutter], items: [Item], limits: Limits) -> Bool {
+  are_in_order(cutters, items, limits)
+    and (every cutter in cutters { cutter.suits(items, limits) and cutter.start == 0 })
+    and every index, item in items {
+      if limits.admit(item) { has_one_for(cutters, index) }
+    }
+}
+
 // Fails if the item can never fit.
 pub fn Cutter.new(index: Size, item: Item, limits: Limits) -> Cutter fails Misfit {
   claim succeeds == limits.admit(item)
@@ -124,6 +146,7 @@ pub fn Cutter.cut(edit self, items: ProofOnly<[Item]>, limits: Limits, room: Siz
   }
 
   claim if result is some(part) { rules.is_legal_span(items, part.item, part.start, part.end) }
+  claim @item == old @item and @size == old @size
   claim @start <= @size and if @start < @size { @suits(items, limits) }
 
   proof if 0 < @size - @start <= room { cuts.rest_is_thrifty(items[@item], limits, @start) }

@@ -23,6 +23,26 @@ pub spec fn is_head(streams: [Int], finished: [Bool], index: Int) -> Bool {
     and every earlier in 0..index { streams[earlier] != streams[index] or finished[earlier] }
 }
 
+// The least room in which an item would be chosen.
+pub spec fn Heads.need(self, index: Int) -> Int {
+  min(@whole.row().get(index) else absent, @partial.row().get(index) else absent)
+}
+
+// The item is finished or its cutter can go on, and it's only chosen for a room that it can use.
+pub spec fn Heads.is_up_to_date(
+  self,
+  index: Int,
+  cutter: Cutter,
+  items: [Item],
+  limits: Limits,
+) -> Bool {
+  0 <= index < @finished.size
+    and (@finished[index] or cutter.suits(items, limits))
+    and if @has(index) {
+      cutter.accepts(items, limits, @need(index)) and @need(index) <= limits.max_payload
+    }
+}
+
 pub spec fn Heads.is_sound(self) -> Bool {
   @streams.size == @finished.size <= @whole.row().size == @partial.row().size
     and are_links(@next_in_stream, @streams, @streams.size)
@@ -55,6 +75,7 @@ spec fn finish_in_order(streams: [Int], finished: [Bool]) -> Bool {
 pub fn Heads.new(cutters: [Cutter], items: ProofOnly<[Item]>, limits: Limits) -> Heads {
   proved require every cutter in cutters { cutter.suits(items, limits) }
   claim result.is_sound()
+  claim every at, cutter in cutters { result.is_up_to_date(at, cutter, items, limits) }
   claim result.streams == cutters.map(cutter => cutter.stream)
   claim every is_finished in result.finished { not is_finished }
 
@@ -77,6 +98,7 @@ pub fn Heads.new(cutters: [Cutter], items: ProofOnly<[Item]>, limits: Limits) ->
       latest.get(cutters[done].stream) is some(last) and done <= last
     }
 
+    invariant every done in 0..index { heads.is_up_to_date(done, cutters[done], items, limits) }
     invariant every at in 0..heads.whole.row().size {
       if at < index and heads.has(at) {
         heads.whole.row()[at] <= Size.largest()
@@ -109,7 +131,7 @@ pub fn Heads.earliest(self) -> Size? {
 // Finishing an item costs no extra header, so that comes before splitting one.
 pub fn Heads.best_for(self, room: Int) -> Size? {
   proved require @is_sound()
-  claim if result is some(index) { @has(index) }
+  claim if result is some(index) { @has(index) and @need(index) <= room }
 
   if room < 0 { return none }
   @whole.first_within(room) else @partial.first_within(room)
@@ -119,14 +141,22 @@ pub fn Heads.best_for(self, room: Int) -> Size? {
 pub fn Heads.update(
   edit self,
   index: Size,
-  cutter: Cutter,
+  cutters: [Cutter],
   items: ProofOnly<[Item]>,
   limits: Limits,
 ) {
-  proved require @is_sound() and @has(index) and cutter.suits(items, limits)
-  claim @is_sound() and @streams == old @streams and @finished == old @finished
+  proved require @is_sound()
+    and @has(index)
+    and cutters.size == @finished.size
+    and cutters[index].suits(items, limits)
+  proved require every at, cutter in cutters {
+    at == index or @is_up_to_date(at, cutter, items, limits)
+  }
 
-  @set_needs(index, cutter, items, limits)
+  claim @is_sound() and @streams == old @streams and @finished == old @finished
+  claim every at, cutter in cutters { @is_up_to_date(at, cutter, items, limits) }
+
+  @set_needs(index, cutters[index], items, limits)
 }
 
 pub fn Heads.finish(
@@ -138,11 +168,12 @@ pub fn Heads.finish(
 ) {
   proved require @is_sound() and @has(index) and cutters.size == @finished.size
   proved require every at, cutter in cutters {
-    at == index or @finished[at] or cutter.suits(items, limits)
+    at == index or @is_up_to_date(at, cutter, items, limits)
   }
 
   claim @is_sound() and @streams == old @streams
   claim @finished == (old @finished).with_item_at(index, true)
+  claim every at, cutter in cutters { @is_up_to_date(at, cutter, items, limits) }
 
   proof next_takes_over(@next_in_stream, @streams, @finished, index)
 

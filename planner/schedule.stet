@@ -3,51 +3,155 @@
 // Each frame starts with the earliest item that isn't finished, so a large item isn't held up by a
 // flow of small ones. The gap after it goes to whichever streams can use it.
 import ../framefill { Format, Item }
-import ./cutter { Cutter, Limits }
-import ./draft { Draft }
+import ./cuts
+import ./cutter { Cutter, Limits, are_ready }
+import ./draft { Draft, Part }
 import ./heads { Heads }
+import ./sequence { all_precede, weight_in, weight_of }
+
+part proofs/schedule
 
 pub fn fill_frames(
   format: Format,
   items: ProofOnly<[Item]>,
   take cutters: List<Cutter>,
 ) -> List<Draft> {
-  proved require every cutter in cutters { cutter.suits(items, Limits.of(format)) }
+  proved require are_ready(cutters, items, Limits.of(format))
   claim every draft in result { draft.suits(format, items) }
+  claim every draft in result {
+    sequence.is_sound(format, items, draft)
+      and sequence.is_full_length(items, Limits.of(format), draft.parts[0])
+  }
+
+  claim sequence.are_in_order(items, result) and sequence.follow_on(result)
+  claim sequence.carry_all(items, Limits.of(format), result)
 
   limits = Limits.of(format)
   var drafts = List<Draft>(), heads = Heads(cutters, items, limits)
   while heads.earliest() is some(earliest) {
-    invariant cutters.size == heads.finished.size and every at, each_cutter in cutters {
-      heads.finished[at] or each_cutter.suits(items, limits)
+    invariant agree(cutters, heads, items, limits) and same_items(old cutters, cutters)
+    invariant every draft in drafts {
+      sequence.is_sound(format, items, draft)
+        and sequence.is_full_length(items, limits, draft.parts[0])
     }
 
-    invariant heads.is_sound()
-
-    var draft = Draft(format), next: Size? = earliest
-    while next is some(index) {
-      invariant cutters.size == heads.finished.size and every at, each_cutter in cutters {
-        heads.finished[at] or each_cutter.suits(items, limits)
-      }
-
-      invariant draft.suits(format, items)
-      invariant heads.is_sound() and if next is some(chosen) { heads.has(chosen) }
-
-      edit cutter = cutters[index]
-      draft.add(
-        cutter.cut(items, limits, draft.room()) else panic("a cutter refused its least room")
-      )
-      if cutter.rest() > 0 {
-        heads.update(index, cutter, items, limits)
-      } else {
-        heads.finish(index, cutters, items, limits)
-      }
-
-      next = heads.best_for(draft.room())
+    invariant sequence.are_in_order(items, drafts) and sequence.follow_on(drafts)
+    invariant every draft in drafts { precede_the_rest(draft.parts, cutters, heads, items) }
+    invariant every at, cutter in cutters {
+      weight_of(drafts, cutter.item) == progress(cutters, heads, items, at)
     }
 
-    drafts.push(draft)
+    spec before = drafts
+    drafts.push(
+      fill_frame(format, items, limits, proof_only(drafts), edit cutters, edit heads, earliest)
+    )
+    prove every at in 0..drafts.size { drafts[..at] == before[..at] }
   }
 
   drafts
+}
+
+fn fill_frame(
+  format: Format,
+  items: ProofOnly<[Item]>,
+  limits: Limits,
+  earlier: ProofOnly<[Draft]>,
+  edit cutters: [Cutter],
+  edit heads: Heads,
+  earliest: Size,
+) -> Draft {
+  proved require limits == Limits.of(format)
+    and agree(cutters, heads, items, limits)
+    and heads.has(earliest)
+  proved require every draft in earlier { precede_the_rest(draft.parts, cutters, heads, items) }
+  proved require every at, cutter in cutters {
+    weight_of(earlier, cutter.item) == progress(cutters, heads, items, at)
+  }
+
+  claim never panics
+  claim agree(cutters, heads, items, limits) and same_items(old cutters, cutters)
+  claim sequence.is_sound(format, items, result)
+    and sequence.is_full_length(items, limits, result.parts[0])
+  claim every draft in earlier { sequence.comes_before(items, draft.parts, result.parts) }
+  claim every part in result.parts { part.start == weight_of(earlier, part.item) }
+  claim every draft in earlier { precede_the_rest(draft.parts, cutters, heads, items) }
+  claim precede_the_rest(result.parts, cutters, heads, items)
+  claim every at, cutter in cutters {
+    weight_of(earlier, cutter.item) + weight_in(result.parts, cutter.item)
+      == progress(cutters, heads, items, at)
+  }
+
+  var draft = Draft(format), next: Size? = earliest
+  while next is some(index) {
+    invariant agree(cutters, heads, items, limits) and same_items(old cutters, cutters)
+    invariant draft.format == format and sequence.suit_a_frame(items, limits, draft.parts)
+    invariant if next is some(chosen) { heads.has(chosen) and heads.need(chosen) <= draft.room() }
+    invariant if draft.parts.is_empty() {
+      next is not none and draft.room() == limits.max_payload
+    } else {
+      sequence.is_full_length(items, limits, draft.parts[0])
+    }
+
+    invariant every done in earlier { sequence.comes_before(items, done.parts, draft.parts) }
+    invariant every part in draft.parts { part.start == weight_of(earlier, part.item) }
+    invariant every done in earlier { precede_the_rest(done.parts, cutters, heads, items) }
+    invariant precede_the_rest(draft.parts, cutters, heads, items)
+    invariant every at, cutter in cutters {
+      weight_of(earlier, cutter.item) + weight_in(draft.parts, cutter.item)
+        == progress(cutters, heads, items, at)
+    }
+
+    invariant every part in draft.parts {
+      is_stuck(part, cutters, heads, items, limits, draft.room())
+    }
+
+    prove every part in draft.parts { part.item != cutters[index].item }
+    prove weight_in(draft.parts, cutters[index].item) == 0
+    draft.add(next_part(items, limits, edit cutters, edit heads, index, draft.room()))
+    next = heads.best_for(draft.room())
+  }
+
+  draft
+}
+
+// Cuts the longest part that fits the room from the item with this cutter.
+fn next_part(
+  items: ProofOnly<[Item]>,
+  limits: Limits,
+  edit cutters: [Cutter],
+  edit heads: Heads,
+  index: Size,
+  room: Size,
+) -> Part {
+  proved require agree(cutters, heads, items, limits) and heads.has(index)
+  proved require heads.need(index) <= room <= limits.max_payload
+  claim never panics
+  claim agree(cutters, heads, items, limits) and same_items(old cutters, cutters)
+  claim result.item == cutters[index].item and result.start == (old cutters)[index].start
+  claim result.end == cutters[index].start and result.size() <= room
+  claim sequence.is_well_cut(items, limits, result)
+  claim cuts.is_longest(items[result.item], limits, result.start, result.end, room)
+  claim heads.finished[index] == (result.end == items[result.item].size)
+  claim every at in 0..cutters.size {
+    at == index
+      or (cutters[at].start == (old cutters)[at].start
+        and heads.finished[at] == (old heads).finished[at])
+  }
+
+  claim every at, cutter in cutters {
+    heads.finished[at] or sequence.precedes(items, result, cutter.item, cutter.start)
+  }
+
+  claim is_stuck(result, cutters, heads, items, limits, room - result.size())
+
+  edit cutter = cutters[index]
+  part = cutter.cut(items, limits, room) else panic("a cutter refused its least room")
+  if cutter.rest() > 0 {
+    heads.update(index, cutters, items, limits)
+  } else {
+    heads.finish(index, cutters, items, limits)
+  }
+
+  proof cuts.nothing_follows(items[part.item], limits, part.start, part.end, room)
+  part
 }

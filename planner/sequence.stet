@@ -1,0 +1,84 @@
+// What has to be true of a list of drafts, for the plan that's laid out from it to keep the rules.
+// The schedule makes it true, and joining fragments keeps it so. None of this is compiled.
+import ../framefill { Format, Item }
+import ../rules
+import ./cuts
+import ./cutter { Limits }
+import ./draft { Draft, Part }
+
+// Its ends are where its item allows, and it leads to no needless small fragment.
+pub spec fn is_well_cut(items: [Item], limits: Limits, part: Part) -> Bool {
+  rules.is_legal_span(items, part.item, part.start, part.end)
+    and limits.admit(items[part.item])
+    and if items[part.item].size == 0 {
+      part.end == 0
+    } else {
+      cuts.is_thrifty(items[part.item], limits, part.start, part.end)
+    }
+}
+
+// It can't be made longer, even in a frame to itself.
+pub spec fn is_full_length(items: [Item], limits: Limits, part: Part) -> Bool {
+  part.item < items.size
+    and cuts.is_longest(items[part.item], limits, part.start, part.end, limits.max_payload)
+}
+
+// The part may be sent before the bytes of an item from start on.
+pub spec fn precedes(items: [Item], part: Part, item: Int, start: Int) -> Bool {
+  part.item < items.size
+    and 0 <= item < items.size
+    and (if items[part.item].stream == items[item].stream { part.item <= item })
+    and if part.item == item { max(part.end, 1) <= start }
+}
+
+pub spec fn all_precede(items: [Item], parts: [Part], item: Int, start: Int) -> Bool {
+  every part in parts { precedes(items, part, item, start) }
+}
+
+// A frame's parts are well cut and in order, and no two are from one item.
+pub spec fn suit_a_frame(items: [Item], limits: Limits, parts: [Part]) -> Bool {
+  every at, part in parts {
+    is_well_cut(items, limits, part) and every earlier in 0..at {
+      parts[earlier].item != part.item and precedes(items, parts[earlier], part.item, part.start)
+    }
+  }
+}
+
+pub spec fn is_sound(format: Format, items: [Item], draft: Draft) -> Bool {
+  draft.format == format
+    and draft.parts.size > 0
+    and suit_a_frame(items, Limits.of(format), draft.parts)
+}
+
+pub spec fn comes_before(items: [Item], earlier: [Part], later: [Part]) -> Bool {
+  every part in later { all_precede(items, earlier, part.item, part.start) }
+}
+
+pub spec fn are_in_order(items: [Item], drafts: [Draft]) -> Bool {
+  every at, draft in drafts {
+    every earlier in 0..at { comes_before(items, drafts[earlier].parts, draft.parts) }
+  }
+}
+
+// The bytes of an item that the parts carry. An empty part weighs 1, so that it's counted too.
+pub spec fn weight_in(parts: [Part], item: Int) -> Int {
+  parts.sum(part => if part.item == item { max(part.end - part.start, 1) } else { 0 })
+}
+
+pub spec fn weight_of(drafts: [Draft], item: Int) -> Int {
+  drafts.sum(draft => weight_in(draft.parts, item))
+}
+
+// Each part starts where its item's parts in the earlier frames left off.
+pub spec fn follow_on(drafts: [Draft]) -> Bool {
+  every at, draft in drafts {
+    every part in draft.parts { part.start == weight_of(drafts[..at], part.item) }
+  }
+}
+
+// Each item that can fit is there in full.
+pub spec fn carry_all(items: [Item], limits: Limits, drafts: [Draft]) -> Bool {
+  every index, item in items {
+    if limits.admit(item) { weight_of(drafts, index) == max(item.size, 1) }
+  }
+}
