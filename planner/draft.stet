@@ -1,5 +1,5 @@
 // A frame while it's being planned. Its pieces get their offsets only once they're all settled.
-import ../framefill { Format, Frame, Item, Piece, Usage }
+import ../framefill { Format, Frame, Piece, Usage }
 import ../rules
 
 // The bytes of an item from start up to end.
@@ -15,12 +15,6 @@ pub type Draft { pub readonly format: Format, pub readonly parts: List<Part>, fr
   claim @free % @format.alignment == 0
   claim space_for(@format, @parts) + @free == @format.usable_size()
 
-// It's a frame of this format, and its parts start and end where their items allow.
-pub spec fn Draft.suits(self, format: Format, items: [Item]) -> Bool {
-  @format == format
-    and every part in @parts { rules.is_legal_span(items, part.item, part.start, part.end) }
-}
-
 pub fn Draft.new(format: Format) -> Draft {
   Draft { format, parts: [], free: format.usable_size() }
 }
@@ -30,6 +24,7 @@ pub fn Draft.room(self) -> Int { @free - @format.header_size }
 
 pub fn Draft.add(edit self, part: Part) {
   proved require part.size() <= @room()
+  claim never panics
 
   @parts.push(part)
   @free -= @format.footprint(part.size())
@@ -37,9 +32,19 @@ pub fn Draft.add(edit self, part: Part) {
 
 // Joins an item's previous fragment to the front of the part at this index, if there's room.
 pub fn Draft.try_join(edit self, at: Size, previous: Part) -> Bool {
-  part = @parts[at]
-  if part.item != previous.item { panic("fragments of two items can't be joined") }
+  proved require at < @parts.size
+    and @parts[at].item == previous.item
+    and @parts[at].start == previous.end
+  claim if result {
+    @format == old @format
+      and @parts
+        == (old @parts).with_item_at(at, Part { ..(old @parts)[at], start: previous.start })
+      and @parts[at].size() <= @format.max_payload()
+  } else {
+    identical(self, old self)
+  }
 
+  part = @parts[at]
   joined = Part { ..part, start: previous.start }
   free = @free + @format.footprint(part.size()) - @format.footprint(joined.size())
   if free < 0 { return false }

@@ -7,7 +7,13 @@
 // No frame is left empty. Its first piece was the longest that a frame could hold, so it can't be
 // joined to anything.
 import ../framefill { Format, Item }
-import ./draft { Draft, space_for }
+import ../rules
+import ./cuts
+import ./cutter { Limits }
+import ./draft { Draft, Part, space_for }
+import ./sequence { comes_before, weight_in, weight_of }
+
+part proofs/rejoin
 
 data Place { draft: Size, part: Size }
 
@@ -17,30 +23,178 @@ pub fn undo_needless_splits(
   items: [Item],
   take drafts: List<Draft>,
 ) -> List<Draft> {
-  proved require every draft in drafts { draft.suits(format, items) }
-  claim every draft in result { draft.suits(format, items) }
+  proved require sequence.keep_the_rules(format, items, drafts) and sequence.follow_on(drafts)
+  proved require every draft in drafts {
+    sequence.is_full_length(items, Limits.of(format), draft.parts[0])
+  }
+
+  claim never panics
+  claim terminates
+  claim sequence.keep_the_rules(format, items, result) and result.size == old drafts.size
 
   var settled = List<Draft>(), next_fragment = List.filled<Place?>(items.size, none)
   while drafts.pop() is some(draft) {
-    invariant every waiting in drafts { waiting.suits(format, items) }
-
-    var kept = Draft(format)
-    for at, part in draft.parts {
-      invariant kept.suits(format, items)
-      invariant every done in settled { done.suits(format, items) }
-      invariant space_for(format, kept.parts) <= space_for(format, draft.parts[..at])
-
-      if next_fragment[part.item] is some(next) and settled[next.draft].try_join(next.part, part) {
-        continue
-      }
-
-      next_fragment[part.item] = Place { draft: settled.size, part: kept.parts.size }
-      kept.add(part)
+    invariant drafts.size + settled.size == old drafts.size
+      and identical(drafts, (old drafts)[..drafts.size])
+    invariant are_settled(format, items, settled)
+    invariant every waiting in drafts { precede_all(items, waiting.parts, settled) }
+    invariant next_fragment.size == items.size and every item, place in next_fragment {
+      if place is some(next) { starts_at(settled, next, item, weight_of(drafts, item)) }
     }
 
-    settled.push(kept)
+    invariant every item in 0..items.size {
+      weight_of(drafts, item) + weight_of(settled, item) == weight_of(old drafts, item)
+    }
+
+    decreases drafts.size
+
+    prove identical(draft, (old drafts)[drafts.size])
+    prove every waiting in drafts { comes_before(items, waiting.parts, draft.parts) }
+    prove every part in draft.parts { part.start == weight_of(drafts, part.item) }
+    settle(format, proof_only(items), proof_only(drafts), draft, edit settled, edit next_fragment)
   }
 
+  spec backward = settled
   settled.reverse()
+  prove every item in 0..items.size { weight_of(settled, item) == weight_of(backward, item) }
   settled
+}
+
+// Moves each of a draft's parts to its next fragment if it can, and settles those that are left.
+fn settle(
+  format: Format,
+  items: ProofOnly<[Item]>,
+  earlier: ProofOnly<[Draft]>,
+  draft: Draft,
+  edit settled: List<Draft>,
+  edit next_fragment: [Place?],
+) {
+  spec limits = Limits.of(format)
+  proved require sequence.is_sound(format, items, draft)
+    and sequence.is_full_length(items, limits, draft.parts[0])
+  proved require every part in draft.parts { part.start == weight_of(earlier, part.item) }
+  proved require are_settled(format, items, settled) and precede_all(items, draft.parts, settled)
+  proved require every waiting in earlier {
+    comes_before(items, waiting.parts, draft.parts) and precede_all(items, waiting.parts, settled)
+  }
+
+  proved require next_fragment.size == items.size and every item, place in next_fragment {
+    if place is some(next) {
+      starts_at(settled, next, item, weight_of(earlier, item) + weight_in(draft.parts, item))
+    }
+  }
+
+  claim never panics
+  claim are_settled(format, items, settled) and settled.size == old settled.size + 1
+  claim every waiting in earlier { precede_all(items, waiting.parts, settled) }
+  claim every item, place in next_fragment {
+    if place is some(next) { starts_at(settled, next, item, weight_of(earlier, item)) }
+  }
+
+  claim every item in 0..items.size {
+    weight_of(settled, item) == weight_of(old settled, item) + weight_in(draft.parts, item)
+  }
+
+  var kept = Draft(format)
+  for at, part in draft.parts {
+    invariant kept.format == format and sequence.suit_a_frame(items, limits, kept.parts)
+    invariant at == 0 or kept.parts.size > 0
+    invariant space_for(format, kept.parts) <= space_for(format, draft.parts[..at])
+    invariant every done in kept.parts {
+      any index in 0..at { draft.parts[index] == done }
+    }
+
+    invariant are_settled(format, items, settled) and settled.size == old settled.size
+    invariant precede_all(items, kept.parts, settled)
+    invariant every later in at..draft.parts.size {
+      precedes_all(items, draft.parts[later], settled)
+    }
+
+    invariant every waiting in earlier { precede_all(items, waiting.parts, settled) }
+    invariant every item, place in next_fragment {
+      if place is some(next) {
+        if next.draft == settled.size {
+          next.part < kept.parts.size and kept.parts[next.part].item == item
+        } else {
+          starts_at(
+            settled,
+            next,
+            item,
+            weight_of(earlier, item) + weight_in(draft.parts[at..], item),
+          )
+        }
+      }
+    }
+
+    invariant every item in 0..items.size {
+      weight_of(settled, item) + weight_in(kept.parts, item)
+        == weight_of(old settled, item) + weight_in(draft.parts[..at], item)
+    }
+
+    prove every done in kept.parts {
+      done.item != part.item and sequence.precedes(items, done, part.item, part.start)
+    }
+
+    prove weight_in(draft.parts[at + 1..], part.item) == 0
+    prove every item in 0..items.size {
+      weight_in(draft.parts[at..], item)
+        == weight_in(draft.parts[at + 1..], item)
+          + if item == part.item { max(part.size(), 1) } else { 0 }
+    }
+
+    if next_fragment[part.item] is some(next)
+        and try_join(proof_only(format), items, edit settled, next, part) {
+      continue
+    }
+
+    next_fragment[part.item] = Place { draft: settled.size, part: kept.parts.size }
+    proof leaves_room(format, draft.parts, at)
+    kept.add(part)
+  }
+
+  prove every done in kept.parts { done.start == weight_of(earlier, done.item) }
+  prove every waiting in earlier { comes_before(items, waiting.parts, kept.parts) }
+  settled.push(kept)
+}
+
+// Joins a part to the front of its item's next fragment, if that one's frame has room.
+fn try_join(
+  format: ProofOnly<Format>,
+  items: ProofOnly<[Item]>,
+  edit settled: [Draft],
+  next: Place,
+  part: Part,
+) -> Bool {
+  spec limits = Limits.of(format)
+  proved require are_settled(format, items, settled) and precedes_all(items, part, settled)
+  proved require sequence.is_well_cut(items, limits, part)
+    and starts_at(settled, next, part.item, part.start + max(part.size(), 1))
+  claim never panics
+  claim are_settled(format, items, settled)
+  claim if result {
+    is_joined(old settled, settled, next, part)
+  } else {
+    identical(settled, old settled)
+  }
+
+  claim if result { not sequence.is_full_length(items, limits, part) }
+  claim every item in 0..items.size {
+    weight_of(settled, item)
+      == weight_of(old settled, item)
+        + if result and item == part.item { max(part.size(), 1) } else { 0 }
+  }
+
+  spec following = settled[next.draft].parts[next.part]
+  prove sequence.is_well_cut(items, limits, following) and part.end == following.start
+  has_joined = settled[next.draft].try_join(next.part, part)
+  proof if has_joined {
+    cuts.joins_are_thrifty(items[part.item], limits, part.start, part.end, following.end)
+    prove every item in 0..items.size {
+      weight_in(settled[next.draft].parts, item)
+        == weight_in((old settled)[next.draft].parts, item)
+          + if item == part.item { part.size() } else { 0 }
+    }
+  }
+
+  has_joined
 }

@@ -17,14 +17,10 @@ pub fn fill_frames(
   take cutters: List<Cutter>,
 ) -> List<Draft> {
   proved require are_ready(cutters, items, Limits.of(format))
-  claim every draft in result { draft.suits(format, items) }
+  claim sequence.keep_the_rules(format, items, result) and sequence.follow_on(result)
   claim every draft in result {
-    sequence.is_sound(format, items, draft)
-      and sequence.is_full_length(items, Limits.of(format), draft.parts[0])
+    draft.parts.size > 0 and sequence.is_full_length(items, Limits.of(format), draft.parts[0])
   }
-
-  claim sequence.are_in_order(items, result) and sequence.follow_on(result)
-  claim sequence.carry_all(items, Limits.of(format), result)
 
   limits = Limits.of(format)
   var drafts = List<Draft>(), heads = Heads(cutters, items, limits)

@@ -82,3 +82,9 @@ pub spec fn carry_all(items: [Item], limits: Limits, drafts: [Draft]) -> Bool {
     if limits.admit(item) { weight_of(drafts, index) == max(item.size, 1) }
   }
 }
+
+pub spec fn keep_the_rules(format: Format, items: [Item], drafts: [Draft]) -> Bool {
+  (every draft in drafts { is_sound(format, items, draft) })
+    and are_in_order(items, drafts)
+    and carry_all(items, Limits.of(format), drafts)
+}
