@@ -5,8 +5,8 @@
 
 pub module
 
-import ./planner/audit
 import ./planner/cutter { Cutter, Limits }
+import ./planner/outcome
 import ./planner/rejoin
 import ./planner/schedule
 import ./rules
@@ -125,7 +125,7 @@ pub fn pack(format: Format, items: [Item]) -> Plan fails PackError {
 
   (cutters, misfits) = prepare(format, items)
   if not misfits.is_empty() { fail :never_fit(misfits) }
-  plan_frames(format, items, cutters, misfits)
+  plan_frames(format, items, cutters, proof_only(misfits))
 }
 
 // Plans frames for the items that can fit, and returns the others beside the plan.
@@ -142,7 +142,7 @@ pub fn pack_what_fits(format: Format, items: [Item]) -> (Plan, List<Misfit>) fai
   claim if not rules.has_valid_points(items) { fails :point_past_end(_) }
 
   (cutters, misfits) = prepare(format, items)
-  (plan_frames(format, items, cutters, misfits), misfits)
+  (plan_frames(format, items, cutters, proof_only(misfits)), misfits)
 }
 
 // Makes a cutter for each item that can fit, and a misfit for each of the others.
@@ -187,9 +187,14 @@ fn prepare(format: Format, items: [Item]) -> (List<Cutter>, List<Misfit>) fails 
   (cutters, misfits)
 }
 
-fn plan_frames(format: Format, items: [Item], take cutters: List<Cutter>, misfits: [Misfit]) -> Plan
-    fails PackError {
+fn plan_frames(
+  format: Format,
+  items: [Item],
+  take cutters: List<Cutter>,
+  misfits: ProofOnly<[Misfit]>,
+) -> Plan fails PackError {
   proved require cutter.are_ready(cutters, items, Limits.of(format))
+  proved require rules.lists_misfits(format, items, misfits)
   claim if succeeds { rules.has_sound_frames(format, result) }
   claim if succeeds { rules.splits_legally(items, result) }
   claim if succeeds { rules.covers_items(items, result.pieces(), misfits) }
@@ -200,12 +205,9 @@ fn plan_frames(format: Format, items: [Item], take cutters: List<Cutter>, misfit
   drafts = rejoin.undo_needless_splits(format, items, filled)
   frames = drafts.map(draft => draft.lay_out())
   if frames.size.checked_mul(format.capacity) is none { fail :too_large }
-  plan = Plan { usage: total_usage(frames), frames }
 
-  pieces = plan.pieces()
-  if not audit.covers_items(items, pieces, misfits) { panic("a plan lost or repeated bytes") }
-  if not audit.keeps_streams_in_order(items, pieces) { panic("a plan reordered a stream") }
-  plan
+  proof outcome.keeps_the_rules(format, items, misfits, drafts, frames)
+  Plan { usage: total_usage(frames), frames }
 }
 
 fn total_usage(frames: [Frame]) -> Usage {

@@ -54,15 +54,16 @@ pub fn Draft.try_join(edit self, at: Size, previous: Part) -> Bool {
   true
 }
 
+pub spec fn carry_the_same(pieces: [Piece], parts: [Part]) -> Bool {
+  pieces.size == parts.size and every at, piece in pieces {
+    piece.item == parts[at].item and piece.start == parts[at].start and piece.end == parts[at].end
+  }
+}
+
 pub fn Draft.lay_out(self) -> Frame {
   claim rules.pieces_fit(@format, result.pieces, @format.capacity)
   claim rules.is_accounted_for(@format, result)
-  claim result.pieces.size == @parts.size
-  claim every at, piece in result.pieces {
-    piece.item == @parts[at].item
-      and piece.start == @parts[at].start
-      and piece.end == @parts[at].end
-  }
+  claim carry_the_same(result.pieces, @parts)
 
   var pieces = List<Piece>(), offset = 0, payload = 0
   pieces.reserve(@parts.size)

@@ -1,0 +1,178 @@
+// Shows that frames keep the rules in rules.stet if the drafts that they were laid out from keep
+// those in sequence.stet. None of this is compiled.
+import ../framefill { Format, Frame, Item, Misfit, Piece }
+import ../rules
+import ./cutter { Limits }
+import ./draft { Draft, Part, carry_the_same }
+import ./sequence { weight_in, weight_of }
+
+pub spec fn are_laid_out(frames: [Frame], drafts: [Draft]) -> Bool {
+  frames.size == drafts.size
+    and every at, frame in frames { carry_the_same(frame.pieces, drafts[at].parts) }
+}
+
+spec fn pieces_of(frames: [Frame]) -> [Piece] { frames.flat_map(frame => frame.pieces) }
+
+spec fn parts_of(drafts: [Draft]) -> [Part] { drafts.flat_map(draft => draft.parts) }
+
+spec fn are_orderly(items: [Item], limits: Limits, parts: [Part]) -> Bool {
+  every at, part in parts {
+    sequence.is_well_cut(items, limits, part) and every earlier in 0..at {
+      sequence.precedes(items, parts[earlier], part.item, part.start)
+    }
+  }
+}
+
+pub proof fn keeps_the_rules(
+  format: Format,
+  items: [Item],
+  misfits: [Misfit],
+  drafts: [Draft],
+  frames: [Frame],
+) {
+  require sequence.keep_the_rules(format, items, drafts), are_laid_out(frames, drafts)
+  require rules.lists_misfits(format, items, misfits)
+
+  spec pieces = frames.flat_map(frame => frame.pieces)
+  claim rules.covers_items(items, pieces, misfits)
+  claim rules.keeps_streams_in_order(items, pieces)
+
+  (limits, parts) = (Limits.of(format), parts_of(drafts))
+  same_in_a_row(frames, drafts)
+  orderly_in_a_row(format, items, drafts)
+  prove every index, item in items {
+    weight_in(parts, index) == if rules.is_reported(misfits, index) { 0 } else { max(item.size, 1) }
+  } by {
+    cutter.limits_match(format, item)
+    weight_in_a_row(drafts, index)
+    if not limits.admit(item) {
+      prove every part in parts { part.item != index }
+    }
+  }
+
+  prove every index, item in items { weighs(pieces, index, item, weight_in(parts, index)) } by {
+    weight_is_bytes(items, limits, pieces, parts, index)
+  }
+
+  prove every at, piece in pieces {
+    piece.item < items.size and weighs(pieces[..at], piece.item, items[piece.item], piece.start)
+  } by {
+    prove sequence.is_well_cut(items, limits, parts[at])
+    weight_in_a_row(drafts, piece.item)
+    starts_at_weight(items, limits, parts, at)
+    weight_is_bytes(items, limits, pieces[..at], parts[..at], piece.item)
+  }
+}
+
+proof fn same_in_a_row(frames: [Frame], drafts: [Draft]) {
+  require are_laid_out(frames, drafts)
+  claim carry_the_same(pieces_of(frames), parts_of(drafts))
+
+  if frames.size > 0 {
+    same_in_a_row(frames[..frames.size - 1], drafts[..drafts.size - 1])
+  }
+}
+
+proof fn weight_in_a_row(drafts: [Draft], item: Int) {
+  claim weight_in(parts_of(drafts), item) == weight_of(drafts, item)
+
+  if drafts.size > 0 { weight_in_a_row(drafts[..drafts.size - 1], item) }
+}
+
+proof fn orderly_in_a_row(format: Format, items: [Item], drafts: [Draft]) {
+  require every draft in drafts { sequence.is_sound(format, items, draft) }
+  require sequence.are_in_order(items, drafts)
+  claim are_orderly(items, Limits.of(format), parts_of(drafts))
+
+  if drafts.last() is some(last) {
+    earlier = drafts[..drafts.size - 1]
+    orderly_in_a_row(format, items, earlier)
+    prove every part in last.parts {
+      sequence.all_precede(items, parts_of(earlier), part.item, part.start)
+    } by {
+      precede_in_a_row(items, earlier, part)
+    }
+  }
+}
+
+proof fn precede_in_a_row(items: [Item], drafts: [Draft], part: Part) {
+  require every draft in drafts {
+    sequence.all_precede(items, draft.parts, part.item, part.start)
+  }
+
+  claim sequence.all_precede(items, parts_of(drafts), part.item, part.start)
+
+  if drafts.size > 0 { precede_in_a_row(items, drafts[..drafts.size - 1], part) }
+}
+
+// An item's parts don't overlap, so if they weigh as much as the item, they leave no holes.
+proof fn starts_at_weight(items: [Item], limits: Limits, parts: [Part], at: Int) {
+  require are_orderly(items, limits, parts), 0 <= at < parts.size
+
+  spec part = parts[at]
+
+  require weight_in(parts, part.item) == max(items[part.item].size, 1)
+
+  claim part.start == weight_in(parts[..at], part.item)
+
+  weight_between(items, limits, parts[..at], part.item, 0, part.start)
+  weight_between(
+    items,
+    limits,
+    parts[at + 1..],
+    part.item,
+    max(part.end, 1),
+    max(items[part.item].size, 1),
+  )
+  prove parts == parts[..at] + [part] + parts[at + 1..]
+}
+
+proof fn weight_between(
+  items: [Item],
+  limits: Limits,
+  parts: [Part],
+  item: Int,
+  low: Int,
+  high: Int,
+) {
+  require are_orderly(items, limits, parts), low <= high
+  require every part in parts {
+    if part.item == item { low <= part.start and max(part.end, 1) <= high }
+  }
+
+  claim weight_in(parts, item) <= high - low
+
+  if parts.last() is some(last) {
+    weight_between(
+      items,
+      limits,
+      parts[..parts.size - 1],
+      item,
+      low,
+      if last.item == item { last.start } else { high },
+    )
+  }
+}
+
+// The pieces carry as much of the item as this weight stands for.
+spec fn weighs(pieces: [Piece], index: Int, item: Item, weight: Int) -> Bool {
+  weight >= 0
+    and rules.is_sent(pieces, index) == (weight > 0)
+    and rules.bytes_sent(pieces, index) == if item.size == 0 { 0 } else { weight }
+}
+
+proof fn weight_is_bytes(
+  items: [Item],
+  limits: Limits,
+  pieces: [Piece],
+  parts: [Part],
+  index: Int,
+) {
+  require carry_the_same(pieces, parts), 0 <= index < items.size
+  require every part in parts { sequence.is_well_cut(items, limits, part) }
+  claim weighs(pieces, index, items[index], weight_in(parts, index))
+
+  if parts.size > 0 {
+    weight_is_bytes(items, limits, pieces[..pieces.size - 1], parts[..parts.size - 1], index)
+  }
+}
