@@ -116,6 +116,11 @@ pub fn pack(format: Format, items: [Item]) -> Plan fails PackError {
   claim if succeeds { rules.splits_legally(items, result) }
   claim if succeeds { rules.covers_items(items, result.pieces(), []) }
   claim if succeeds { rules.keeps_streams_in_order(items, result.pieces()) }
+  claim if succeeds {
+    rules.has_fewest_small_fragments(format, items, result.pieces())
+  }
+
+  claim if succeeds { rules.has_no_empty_frame(result) }
   claim if fails PackError(error) { rules.is_justified(format, items, error) }
   claim if not rules.has_valid_points(items) {
     fails :point_past_end(_)
@@ -134,6 +139,11 @@ pub fn pack_what_fits(format: Format, items: [Item]) -> (Plan, List<Misfit>) fai
   claim if succeeds { rules.splits_legally(items, result.0) }
   claim if succeeds { rules.covers_items(items, result.0.pieces(), result.1) }
   claim if succeeds { rules.keeps_streams_in_order(items, result.0.pieces()) }
+  claim if succeeds {
+    rules.has_fewest_small_fragments(format, items, result.0.pieces())
+  }
+
+  claim if succeeds { rules.has_no_empty_frame(result.0) }
   claim if succeeds { rules.lists_misfits(format, items, result.1) }
   claim if fails PackError(error) {
     error is not :never_fit(_) and rules.is_justified(format, items, error)
@@ -199,6 +209,11 @@ fn plan_frames(
   claim if succeeds { rules.splits_legally(items, result) }
   claim if succeeds { rules.covers_items(items, result.pieces(), misfits) }
   claim if succeeds { rules.keeps_streams_in_order(items, result.pieces()) }
+  claim if succeeds {
+    rules.has_fewest_small_fragments(format, items, result.pieces())
+  }
+
+  claim if succeeds { rules.has_no_empty_frame(result) }
   claim if fails PackError(error) { error is :too_large }
 
   filled = schedule.fill_frames(format, proof_only(items), cutters)

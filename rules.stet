@@ -88,6 +88,10 @@ pub spec fn has_sound_frames(format: Format, plan: Plan) -> Bool {
     and plan.usage.unused == plan.frames.sum(frame => frame.usage.unused)
 }
 
+pub spec fn has_no_empty_frame(plan: Plan) -> Bool {
+  every frame in plan.frames { frame.pieces.size > 0 }
+}
+
 // Whether a piece may start or end here.
 pub spec fn is_boundary(item: Item, point: Int) -> Bool {
   point == 0 or point == item.size or match item.splits {
@@ -115,6 +119,45 @@ pub spec fn is_unsplittable(item: Item, start: Int, end: Int) -> Bool {
 // A frame with nothing else in it has room for a piece with this payload.
 pub spec fn fits_alone(format: Format, payload: Int) -> Bool {
   padded_size(format, payload) <= format.capacity
+}
+
+// It's one way to cut the item into pieces that fit, given as the points from its start to its end.
+pub spec fn is_way_to_cut(format: Format, item: Item, points: [Size]) -> Bool {
+  points.size >= 1
+    and points[0] == 0
+    and points[points.size - 1] == item.size
+    and every at in 1..points.size {
+      points[at - 1] < points[at]
+        and is_boundary(item, points[at])
+        and fits_alone(format, points[at] - points[at - 1])
+    }
+}
+
+pub spec fn is_small_fragment(format: Format, item: Item, length: Int) -> Bool {
+  length < item.size and length < (format.min_fragment else format.header_size)
+}
+
+pub spec fn small_fragments_between(format: Format, item: Item, points: [Size]) -> Int {
+  range_list(1, points.size)
+    .count(at => is_small_fragment(format, item, points[at] - points[at - 1]))
+}
+
+pub spec fn small_fragments_sent(format: Format, item: Item, index: Int, pieces: [Piece]) -> Int {
+  pieces.count(
+    piece => piece.item == index and is_small_fragment(format, item, piece.end - piece.start)
+  )
+}
+
+// No other way to cut an item would give it fewer small fragments.
+pub spec fn has_fewest_small_fragments(format: Format, items: [Item], pieces: [Piece]) -> Bool {
+  every index, item in items {
+    every points: List<Size> {
+      if is_way_to_cut(format, item, points) {
+        small_fragments_sent(format, item, index, pieces)
+          <= small_fragments_between(format, item, points)
+      }
+    }
+  }
 }
 
 // No stretch of the item that has to stay in one piece is too long for a frame.

@@ -169,3 +169,13 @@ pub proof fn nothing_follows(item: Item, limits: Limits, start: Int, middle: Int
 
   if middle < item.size and item.size - start <= room { rest_is_thrifty(item, limits, start) }
 }
+
+// If all the rest fits a frame and is small, then splitting it would make two small pieces.
+pub proof fn short_rest_stays_whole(item: Item, limits: Limits, start: Int, end: Int) {
+  require is_thrifty(item, limits, start, end)
+  require item.size - start < limits.min_fragment, item.size - start <= limits.max_payload
+  claim end == item.size
+
+  rest_is_thrifty(item, limits, start)
+  if end < item.size { rest_is_thrifty(item, limits, end) }
+}

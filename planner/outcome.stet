@@ -2,6 +2,7 @@
 // those in sequence.stet. None of this is compiled.
 import ../framefill { Format, Frame, Item, Misfit, Piece }
 import ../rules
+import ./cuts
 import ./cutter { Limits }
 import ./draft { Draft, Part, carry_the_same }
 import ./sequence { weight_in, weight_of }
@@ -36,6 +37,7 @@ pub proof fn keeps_the_rules(
   spec pieces = frames.flat_map(frame => frame.pieces)
   claim rules.covers_items(items, pieces, misfits)
   claim rules.keeps_streams_in_order(items, pieces)
+  claim rules.has_fewest_small_fragments(format, items, pieces)
 
   (limits, parts) = (Limits.of(format), parts_of(drafts))
   same_in_a_row(frames, drafts)
@@ -61,6 +63,23 @@ pub proof fn keeps_the_rules(
     weight_in_a_row(drafts, piece.item)
     starts_at_weight(items, limits, parts, at)
     weight_is_bytes(items, limits, pieces[..at], parts[..at], piece.item)
+  }
+
+  prove rules.follow_on(items, pieces)
+  prove every at, piece in pieces { is_thrifty(format, items, piece) } by {
+    prove sequence.is_well_cut(items, limits, parts[at])
+  }
+
+  prove every index, item in items {
+    every points: List<Size> {
+      if rules.is_way_to_cut(format, item, points) {
+        rules.small_fragments_sent(format, item, index, pieces)
+          <= rules.small_fragments_between(format, item, points)
+      }
+    }
+  } by {
+    small_sent_so_far(format, items, pieces, index)
+    no_way_does_better(format, item, points, points.size - 1)
   }
 }
 
@@ -174,5 +193,59 @@ proof fn weight_is_bytes(
 
   if parts.size > 0 {
     weight_is_bytes(items, limits, pieces[..pieces.size - 1], parts[..parts.size - 1], index)
+  }
+}
+
+spec fn is_thrifty(format: Format, items: [Item], piece: Piece) -> Bool {
+  piece.item < items.size
+    and if items[piece.item].size == 0 {
+      piece.end == 0
+    } else {
+      cuts.is_thrifty(items[piece.item], Limits.of(format), piece.start, piece.end)
+    }
+}
+
+// It fits one frame, but cuts.stet would count it as small there, where the rules don't.
+spec fn is_short(format: Format, item: Item) -> Bool {
+  item.size < Limits.of(format).min_fragment and item.size <= format.max_payload()
+}
+
+// Each of an item's small fragments leaves one fewer to come. A short item is never split.
+proof fn small_sent_so_far(format: Format, items: [Item], pieces: [Piece], index: Int) {
+  require rules.follow_on(items, pieces), 0 <= index < items.size
+  require every piece in pieces { is_thrifty(format, items, piece) }
+
+  spec (item, limits) = (items[index], Limits.of(format))
+  spec sent = rules.bytes_sent(pieces, index)
+  spec small = rules.small_fragments_sent(format, item, index, pieces)
+  claim small + cuts.fewest_small(item, limits, sent) <= cuts.fewest_small(item, limits, 0)
+  claim if is_short(format, item) { small == 0 and (sent == 0 or sent == item.size) }
+
+  if pieces.last() is some(last) {
+    earlier = pieces[..pieces.size - 1]
+    prove every at in 0..earlier.size { earlier[..at] == pieces[..at] }
+    small_sent_so_far(format, items, earlier, index)
+    if last.item == index and item.size > 0 and is_short(format, item) {
+      cuts.short_rest_stays_whole(item, limits, last.start, last.end)
+    }
+  }
+}
+
+// A way to cut the item can't save more small fragments later than it has made by this point.
+proof fn no_way_does_better(format: Format, item: Item, points: [Size], at: Int) {
+  require rules.is_way_to_cut(format, item, points), 0 <= at < points.size
+
+  spec limits = Limits.of(format)
+  claim points[at] <= item.size
+  claim is_short(format, item)
+    or cuts.fewest_small(item, limits, 0)
+      <= cuts.fewest_small(item, limits, points[at]) + range_list(1, at + 1)
+        .count(done => rules.is_small_fragment(format, item, points[done] - points[done - 1]))
+
+  prove every later in at..points.size { points[at] <= points[later] }
+  if at > 0 {
+    no_way_does_better(format, item, points, at - 1)
+    cutter.limits_match(format, item)
+    cuts.none_does_better(item, limits, points[at - 1], points[at])
   }
 }
