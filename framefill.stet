@@ -121,6 +121,7 @@ pub fn pack(format: Format, items: [Item]) -> Plan fails PackError {
   }
 
   claim if succeeds { rules.has_no_empty_frame(result) }
+  claim if succeeds { result.frames.size <= rules.most_frames(format, items) }
   claim if fails PackError(error) { rules.is_justified(format, items, error) }
   claim if not rules.has_valid_points(items) {
     fails :point_past_end(_)
@@ -144,6 +145,7 @@ pub fn pack_what_fits(format: Format, items: [Item]) -> (Plan, List<Misfit>) fai
   }
 
   claim if succeeds { rules.has_no_empty_frame(result.0) }
+  claim if succeeds { result.0.frames.size <= rules.most_frames(format, items) }
   claim if succeeds { rules.lists_misfits(format, items, result.1) }
   claim if fails PackError(error) {
     error is not :never_fit(_) and rules.is_justified(format, items, error)
@@ -214,7 +216,10 @@ fn plan_frames(
   }
 
   claim if succeeds { rules.has_no_empty_frame(result) }
-  claim if fails PackError(error) { error is :too_large }
+  claim if succeeds { result.frames.size <= rules.most_frames(format, items) }
+  claim if fails PackError(error) {
+    error is :too_large and rules.is_justified(format, items, error)
+  }
 
   filled = schedule.fill_frames(format, proof_only(items), cutters)
   drafts = rejoin.undo_needless_splits(format, items, filled)

@@ -191,12 +191,23 @@ pub spec fn has_valid_points(items: [Item]) -> Bool {
   every item in items { not has_point_past_end(item) }
 }
 
-// The failure is a true report. Nothing is said here about when a plan is too large.
+// The least payload that's too long for a frame, and no less than 1.
+pub spec fn too_long(format: Format) -> Int {
+  max(format.capacity / format.alignment * format.alignment - format.header_size + 1, 1)
+}
+
+// A frame for each item that can fit, and two for each frame's worth of their bytes.
+pub spec fn most_frames(format: Format, items: [Item]) -> Int {
+  items.sum(item => if can_fit(format, item) { too_long(format) + 2 * item.size } else { 0 })
+    / too_long(format)
+}
+
+// The failure is a true report.
 pub spec fn is_justified(format: Format, items: [Item], error: PackError) -> Bool {
   match error {
     :never_fit(misfits) => misfits.size > 0 and lists_misfits(format, items, misfits)
     :point_past_end(index) =>
       index < items.size and has_point_past_end(items[index]) and has_valid_points(items[..index])
-    :too_large => true
+    :too_large => most_frames(format, items) * format.capacity > Int.max_value()
   }
 }

@@ -3,11 +3,13 @@
 // Each frame starts with the earliest item that isn't finished, so a large item isn't held up by a
 // flow of small ones. The gap after it goes to whichever streams can use it.
 import ../framefill { Format, Item }
+import ../rules
 import ./cuts
 import ./cutter { Cutter, Limits, are_ready }
 import ./draft { Draft, Part }
 import ./heads { Heads }
 import ./sequence { all_precede, weight_in, weight_of }
+import ./work
 
 part proofs/schedule
 
@@ -17,6 +19,8 @@ pub fn fill_frames(
   take cutters: List<Cutter>,
 ) -> List<Draft> {
   proved require are_ready(cutters, items, Limits.of(format))
+  claim terminates
+  claim result.size <= rules.most_frames(format, items)
   claim sequence.keep_the_rules(format, items, result) and sequence.follow_on(result)
   claim every draft in result {
     draft.parts.size > 0 and sequence.is_full_length(items, Limits.of(format), draft.parts[0])
@@ -37,13 +41,19 @@ pub fn fill_frames(
       weight_of(drafts, cutter.item) == progress(cutters, heads, items, at)
     }
 
+    invariant drafts.size * work.per_frame(limits)
+      <= work.left(items, limits, [], []) - work.left(items, limits, drafts, [])
+    decreases work.left(items, limits, drafts, [])
+
     spec before = drafts
     drafts.push(
       fill_frame(format, items, limits, proof_only(drafts), edit cutters, edit heads, earliest)
     )
     prove every at in 0..drafts.size { drafts[..at] == before[..at] }
+    proof work.closing_keeps_it(items, limits, before, drafts[before.size])
   }
 
+  proof work.bounds_the_frames(format, items, drafts.size)
   drafts
 }
 
@@ -68,6 +78,8 @@ fn fill_frame(
   claim agree(cutters, heads, items, limits) and same_items(old cutters, cutters)
   claim sequence.is_sound(format, items, result)
     and sequence.is_full_length(items, limits, result.parts[0])
+  claim work.left(items, limits, earlier, result.parts)
+    <= work.left(items, limits, earlier, []) - work.per_frame(limits)
   claim every draft in earlier { sequence.comes_before(items, draft.parts, result.parts) }
   claim every part in result.parts { part.start == weight_of(earlier, part.item) }
   claim every draft in earlier { precede_the_rest(draft.parts, cutters, heads, items) }
@@ -101,9 +113,16 @@ fn fill_frame(
       is_stuck(part, cutters, heads, items, limits, draft.room())
     }
 
+    invariant draft.parts.is_empty()
+      or work.left(items, limits, earlier, draft.parts)
+        <= work.left(items, limits, earlier, []) - work.per_frame(limits)
+    decreases work.left(items, limits, earlier, draft.parts)
+
     prove every part in draft.parts { part.item != cutters[index].item }
     prove weight_in(draft.parts, cutters[index].item) == 0
-    draft.add(next_part(items, limits, edit cutters, edit heads, index, draft.room()))
+    part = next_part(items, limits, edit cutters, edit heads, index, draft.room())
+    proof work.part_lessens_it(items, limits, earlier, draft.parts, part)
+    draft.add(part)
     next = heads.best_for(draft.room())
   }
 

@@ -64,6 +64,19 @@ test "a plan whose bytes can't be counted is refused" {
   expect pack(huge, List.filled(128, item)) fails :too_large
 }
 
+test "a plan with exactly as many bytes as an Int can count isn't refused" {
+  capacity = Int.max_value() / 337
+  items = List.filled(337, Item { size: capacity - 1 })
+  usage = pack(Format { capacity, header_size: 1 }, items).usage
+  expect usage == Usage { payload: Int.max_value() - 337, headers: 337, padding: 0, unused: 0 }
+  expect pack(Format { capacity: capacity + 1, header_size: 1 }, items) fails :too_large
+}
+
+test "many items aren't too large if they share a huge frame" {
+  huge = Format { capacity: Size.largest(), header_size: 1 }
+  expect pack(huge, List.filled(1000, Item { size: 1 })).frames.size == 1
+}
+
 test "a misfit is reported even if the other items' plan would be too large" {
   huge = Format { capacity: Size.largest(), header_size: 1 }
   items = List.filled(128, Item { size: Size.largest() - 1 }) + of_sizes([Size.largest()])
