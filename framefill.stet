@@ -5,6 +5,11 @@
 
 pub module
 
+// A caller can't catch a panic or an endless loop, so both are ruled out for every input.
+must not panic
+must terminate
+must be proved
+
 import ./planner/cutter { Cutter, Limits }
 import ./planner/outcome
 import ./planner/rejoin
@@ -27,7 +32,11 @@ pub data Format {
 }
 
 // The most payload that one piece can carry. It's negative if not even a header fits in a frame.
-pub fn Format.max_payload(self) -> Int { @usable_size() - @header_size }
+pub fn Format.max_payload(self) -> Int {
+  claim every payload: Size { (payload <= result) == rules.fits_alone(self, payload) }
+
+  @usable_size() - @header_size
+}
 
 // The part of a frame that padded pieces can fill.
 internal fn Format.usable_size(self) -> Size { @capacity - @capacity % @alignment }
@@ -68,6 +77,7 @@ pub fn Piece.size(self) -> Size { @end - @start }
 
 // What the bytes of a frame, or of a whole plan, are spent on. Each is counted in one field.
 pub data Usage { payload: Int, headers: Int, padding: Int, unused: Int }
+  where payload >= 0, headers >= 0, padding >= 0, unused >= 0, headers <= Int.max_value() - padding
 
 pub fn Usage.overhead(self) -> Int { @headers + @padding }
 
@@ -112,6 +122,8 @@ pub Misfit is Shown {
 
 // Plans frames that carry all of the items. If any can never fit, it fails and reports each one.
 pub fn pack(format: Format, items: [Item]) -> Plan fails PackError {
+  claim never panics
+  claim terminates
   claim if succeeds { rules.has_sound_frames(format, result) }
   claim if succeeds { rules.splits_legally(items, result) }
   claim if succeeds { rules.covers_items(items, result.pieces(), []) }
@@ -136,6 +148,8 @@ pub fn pack(format: Format, items: [Item]) -> Plan fails PackError {
 
 // Plans frames for the items that can fit, and returns the others beside the plan.
 pub fn pack_what_fits(format: Format, items: [Item]) -> (Plan, List<Misfit>) fails PackError {
+  claim never panics
+  claim terminates
   claim if succeeds { rules.has_sound_frames(format, result.0) }
   claim if succeeds { rules.splits_legally(items, result.0) }
   claim if succeeds { rules.covers_items(items, result.0.pieces(), result.1) }
@@ -226,15 +240,32 @@ fn plan_frames(
   frames = drafts.map(draft => draft.lay_out())
   if frames.size.checked_mul(format.capacity) is none { fail :too_large }
 
+  prove outcome.are_laid_out(frames, drafts)
+  prove every frame in frames {
+    rules.pieces_fit(format, frame.pieces, format.capacity)
+      and rules.is_accounted_for(format, frame)
+  }
+
   proof outcome.keeps_the_rules(format, items, misfits, drafts, frames)
-  Plan { usage: total_usage(frames), frames }
+  Plan { usage: total_usage(proof_only(format), frames), frames }
 }
 
-fn total_usage(frames: [Frame]) -> Usage {
-  Usage {
-    payload: frames.sum(frame => frame.usage.payload),
-    headers: frames.sum(frame => frame.usage.headers),
-    padding: frames.sum(frame => frame.usage.padding),
-    unused: frames.sum(frame => frame.usage.unused),
+fn total_usage(format: ProofOnly<Format>, frames: [Frame]) -> Usage {
+  proved require frames.size * format.capacity <= Int.max_value()
+  proved require every frame in frames { rules.is_accounted_for(format, frame) }
+  claim rules.is_total_of(result, frames)
+
+  var payload = 0, headers = 0, padding = 0, unused = 0
+  for done, frame in frames {
+    invariant payload >= 0 and headers >= 0 and padding >= 0 and unused >= 0
+    invariant payload + headers + padding + unused == done * format.capacity
+
+    prove (done + 1) * format.capacity <= frames.size * format.capacity
+    payload += frame.usage.payload
+    headers += frame.usage.headers
+    padding += frame.usage.padding
+    unused += frame.usage.unused
   }
+
+  Usage { payload, headers, padding, unused }
 }

@@ -1,6 +1,6 @@
 // The terms that the claims are stated in. They're never compiled, and they call none of the
 // planner's code, so that a slip there can't change what the claims mean.
-import ./framefill { Format, Frame, Item, Misfit, PackError, Piece, Plan }
+import ./framefill { Format, Frame, Item, Misfit, PackError, Piece, Plan, Usage }
 
 // The least padding that takes a piece with this payload to a multiple of the alignment.
 pub spec fn padding_after(format: Format, payload: Int) -> Int {
@@ -81,11 +81,14 @@ pub spec fn keeps_streams_in_order(items: [Item], pieces: [Piece]) -> Bool {
 pub spec fn has_sound_frames(format: Format, plan: Plan) -> Bool {
   (every frame in plan.frames {
     pieces_fit(format, frame.pieces, format.capacity) and is_accounted_for(format, frame)
-  })
-    and plan.usage.payload == plan.frames.sum(frame => frame.usage.payload)
-    and plan.usage.headers == plan.frames.sum(frame => frame.usage.headers)
-    and plan.usage.padding == plan.frames.sum(frame => frame.usage.padding)
-    and plan.usage.unused == plan.frames.sum(frame => frame.usage.unused)
+  }) and is_total_of(plan.usage, plan.frames)
+}
+
+pub spec fn is_total_of(usage: Usage, frames: [Frame]) -> Bool {
+  usage.payload == frames.sum(frame => frame.usage.payload)
+    and usage.headers == frames.sum(frame => frame.usage.headers)
+    and usage.padding == frames.sum(frame => frame.usage.padding)
+    and usage.unused == frames.sum(frame => frame.usage.unused)
 }
 
 pub spec fn has_no_empty_frame(plan: Plan) -> Bool {

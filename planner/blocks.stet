@@ -23,7 +23,6 @@ pub type Blocks {
 
 pub fn Blocks.new(step: PositiveSize, limits: Limits, rest: PositiveSize) -> Blocks {
   proved require step <= limits.max_payload
-  claim never panics
   claim result.measure(step, limits, rest)
 
   count = rest.ceil_div(step)
@@ -91,7 +90,6 @@ pub spec fn Blocks.is_longest(self, cut: Int, fitting: Int) -> Bool {
 
 // The number of blocks in the shortest piece that's allowed.
 pub fn Blocks.shortest_cut(self) -> Size {
-  claim never panics
   claim @is_shortest(result)
 
   if @has_only_small_cuts() {
@@ -112,7 +110,6 @@ pub fn Blocks.shortest_cut(self) -> Size {
 // The number of blocks in the longest piece that's allowed, if there's only room for some of them.
 pub fn Blocks.longest_cut(self, fitting: Size) -> Size? {
   proved require 1 <= fitting < @count and fitting <= @max_inner
-  claim never panics
   claim if result is some(cut) { @is_longest(cut, fitting) } else { @shortest_cut() > fitting }
 
   if @has_only_small_cuts() {
@@ -153,7 +150,6 @@ fn Blocks.is_clean(self, count: Int) -> Bool {
 // The least clean number that's at least count.
 fn Blocks.clean_at_least(self, count: Int) -> Int {
   proved require @min_inner <= @max_inner and @min_last <= @max_last and count <= @count
-  claim never panics
   claim result >= count and @clean(result)
   claim every lower in count..result { not @clean(lower) }
 
@@ -164,7 +160,6 @@ fn Blocks.clean_at_least(self, count: Int) -> Int {
 // The greatest clean number that's at most count.
 fn Blocks.clean_at_most(self, count: Int) -> Int? {
   proved require @min_inner <= @max_inner and @min_last <= @max_last and count <= @count
-  claim never panics
   claim if result is some(left) { 1 <= left <= count and @clean(left) }
   claim every higher in (result else 0) + 1..=count { not @clean(higher) }
 

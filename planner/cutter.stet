@@ -45,6 +45,7 @@ pub type Cutter {
   pub readonly start: Size,
   points: Points,
 }
+  claim @start <= @size
 
 // It's for one of these items, which can fit, and it has a piece left to cut from a permitted
 // point.

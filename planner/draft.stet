@@ -24,7 +24,6 @@ pub fn Draft.room(self) -> Int { @free - @format.header_size }
 
 pub fn Draft.add(edit self, part: Part) {
   proved require part.size() <= @room()
-  claim never panics
 
   @parts.push(part)
   @free -= @format.footprint(part.size())

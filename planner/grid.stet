@@ -28,7 +28,6 @@ pub fn shortest_piece(
   spec start = item.size - rest
   proved require rest == 0 or is_on_grid(item, step, start)
   proved require min(step, rest) <= limits.max_payload
-  claim never panics
   claim if rest == 0 { result == 0 } else { cuts.is_shortest_cut(item, limits, start, result) }
 
   if rest <= step {
@@ -57,7 +56,6 @@ pub fn longest_piece(
   spec start = item.size - rest
   proved require rest == 0 or is_on_grid(item, step, start)
   proved require room <= limits.max_payload
-  claim never panics
   claim if result is some(length) { length <= room }
   claim if result is some(length) { length == rest or (length < rest and length % step == 0) }
   claim rest == 0 or cuts.is_best_cut(item, limits, start, room, result)

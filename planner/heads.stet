@@ -130,7 +130,7 @@ pub fn Heads.earliest(self) -> Size? {
 
 // Finishing an item costs no extra header, so that comes before splitting one.
 pub fn Heads.best_for(self, room: Int) -> Size? {
-  proved require @is_sound()
+  proved require @is_sound() and room <= Size.largest()
   claim if result is some(index) { @has(index) and @need(index) <= room }
 
   if room < 0 { return none }
@@ -192,6 +192,7 @@ fn Heads.set_needs(
   limits: Limits,
 ) {
   proved require cutter.suits(items, limits)
+  proved require index < @whole.row().size and index < @partial.row().size
 
   @whole.put(index, cutter.rest())
   @partial.put(index, cutter.least_room(items, limits))

@@ -29,12 +29,14 @@ pub fn Needs.new(count: Size) -> Needs {
 }
 
 pub fn Needs.put(edit self, index: Size, need: Size) {
+  proved require index < @row().size
   claim @row() == (old self).row().with_item_at(index, need)
 
   @set_leaf(index, need)
 }
 
 pub fn Needs.remove(edit self, index: Size) {
+  proved require index < @row().size
   claim @row() == (old self).row().with_item_at(index, absent)
 
   @set_leaf(index, absent)
@@ -64,7 +66,7 @@ pub fn Needs.first_within(self, room: Size) -> Size? {
 }
 
 fn Needs.set_leaf(edit self, index: Size, value: Int) {
-  require index < @nodes.size / 2
+  proved require index < @row().size
   claim @row() == (old self).row().with_item_at(index, value)
 
   spec leaves = @nodes.size / 2

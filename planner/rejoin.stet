@@ -28,8 +28,6 @@ pub fn undo_needless_splits(
     sequence.is_full_length(items, Limits.of(format), draft.parts[0])
   }
 
-  claim never panics
-  claim terminates
   claim sequence.keep_the_rules(format, items, result) and result.size == old drafts.size
 
   var settled = List<Draft>(), next_fragment = List.filled<Place?>(items.size, none)
@@ -84,7 +82,6 @@ fn settle(
     }
   }
 
-  claim never panics
   claim are_settled(format, items, settled) and settled.size == old settled.size + 1
   claim every waiting in earlier { precede_all(items, waiting.parts, settled) }
   claim every item, place in next_fragment {
@@ -169,7 +166,6 @@ fn try_join(
   proved require are_settled(format, items, settled) and precedes_all(items, part, settled)
   proved require sequence.is_well_cut(items, limits, part)
     and starts_at(settled, next, part.item, part.start + max(part.size(), 1))
-  claim never panics
   claim are_settled(format, items, settled)
   claim if result {
     is_joined(old settled, settled, next, part)

@@ -74,7 +74,6 @@ fn fill_frame(
     weight_of(earlier, cutter.item) == progress(cutters, heads, items, at)
   }
 
-  claim never panics
   claim agree(cutters, heads, items, limits) and same_items(old cutters, cutters)
   claim sequence.is_sound(format, items, result)
     and sequence.is_full_length(items, limits, result.parts[0])
@@ -140,7 +139,6 @@ fn next_part(
 ) -> Part {
   proved require agree(cutters, heads, items, limits) and heads.has(index)
   proved require heads.need(index) <= room <= limits.max_payload
-  claim never panics
   claim agree(cutters, heads, items, limits) and same_items(old cutters, cutters)
   claim result.item == cutters[index].item and result.start == (old cutters)[index].start
   claim result.end == cutters[index].start and result.size() <= room

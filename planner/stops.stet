@@ -111,8 +111,6 @@ fn in_order(item: Item, points: [Size]) -> List<Stop> {
 fn count_small_fragments(edit stops: [Stop], item: ProofOnly<Item>, limits: Limits) {
   proved require are_stops_of(stops, item) and gaps_fit(stops, limits)
   proved require stops[stops.size - 1].small_after == 0
-  claim never panics
-  claim terminates
   claim every at, stop in stops { stop.point == (old stops)[at].point }
   claim every stop in stops { is_counted(stop, item, limits) }
 
@@ -179,7 +177,6 @@ pub fn shortest_piece(stops: [Stop], item: ProofOnly<Item>, limits: Limits, star
   proved require describe(stops, item, limits)
     and start < item.size
     and rules.is_boundary(item, start)
-  claim never panics
   claim cuts.is_shortest_cut(item, limits, start, result)
 
   at = position(stops, item, start)
@@ -228,7 +225,6 @@ pub fn longest_piece(
     and start < item.size
     and rules.is_boundary(item, start)
   proved require room <= limits.max_payload
-  claim never panics
   claim cuts.is_best_cut(item, limits, start, room, result)
 
   var longest = shortest_piece(stops, item, limits, start)
