@@ -235,10 +235,9 @@ fn plan_frames(
     error is :too_large and rules.is_justified(format, items, error)
   }
 
-  filled = schedule.fill_frames(format, proof_only(items), cutters)
+  filled = schedule.fill_frames(format, proof_only(items), cutters) else fail :too_large
   drafts = rejoin.undo_needless_splits(format, items, filled)
   frames = drafts.map(draft => draft.lay_out())
-  if frames.size.checked_mul(format.capacity) is none { fail :too_large }
 
   prove outcome.are_laid_out(frames, drafts)
   prove every frame in frames {

@@ -24,6 +24,7 @@ pub fn Draft.room(self) -> Int { @free - @format.header_size }
 
 pub fn Draft.add(edit self, part: Part) {
   proved require part.size() <= @room()
+  claim @parts.size == old @parts.size + 1
 
   @parts.push(part)
   @free -= @format.footprint(part.size())

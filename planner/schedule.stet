@@ -13,20 +13,30 @@ import ./work
 
 part proofs/schedule
 
+// Returns none as soon as the frames have more bytes in all than an Int can count.
 pub fn fill_frames(
   format: Format,
   items: ProofOnly<[Item]>,
   take cutters: List<Cutter>,
-) -> List<Draft> {
+) -> List<Draft>? {
   proved require are_ready(cutters, items, Limits.of(format))
-  claim terminates
-  claim result.size <= rules.most_frames(format, items)
-  claim sequence.keep_the_rules(format, items, result) and sequence.follow_on(result)
-  claim every draft in result {
-    draft.parts.size > 0 and sequence.is_full_length(items, Limits.of(format), draft.parts[0])
+  claim if result is some(drafts) {
+    drafts.size <= rules.most_frames(format, items)
+      and drafts.size * format.capacity <= Int.max_value()
+  } else {
+    rules.most_frames(format, items) * format.capacity > Int.max_value()
+  }
+
+  claim if result is some(drafts) {
+    sequence.keep_the_rules(format, items, drafts)
+      and sequence.follow_on(drafts)
+      and every draft in drafts {
+        sequence.is_full_length(items, Limits.of(format), draft.parts[0])
+      }
   }
 
   limits = Limits.of(format)
+  most_countable = Int.max_value() / format.capacity
   var drafts = List<Draft>(), heads = Heads(cutters, items, limits)
   while heads.earliest() is some(earliest) {
     invariant agree(cutters, heads, items, limits) and same_items(old cutters, cutters)
@@ -43,7 +53,8 @@ pub fn fill_frames(
 
     invariant drafts.size * work.per_frame(limits)
       <= work.left(items, limits, [], []) - work.left(items, limits, drafts, [])
-    decreases work.left(items, limits, drafts, [])
+    invariant drafts.size <= most_countable
+    decreases most_countable - drafts.size
 
     spec before = drafts
     drafts.push(
@@ -51,6 +62,8 @@ pub fn fill_frames(
     )
     prove every at in 0..drafts.size { drafts[..at] == before[..at] }
     proof work.closing_keeps_it(items, limits, before, drafts[before.size])
+    proof work.bounds_the_frames(format, items, drafts.size)
+    if drafts.size > most_countable { return none }
   }
 
   proof work.bounds_the_frames(format, items, drafts.size)
@@ -115,7 +128,11 @@ fn fill_frame(
     invariant draft.parts.is_empty()
       or work.left(items, limits, earlier, draft.parts)
         <= work.left(items, limits, earlier, []) - work.per_frame(limits)
-    decreases work.left(items, limits, earlier, draft.parts)
+
+    // Each pass adds a part, and the work that there was at the start limits how many there can be.
+    invariant draft.parts.size
+      <= work.left(items, limits, earlier, []) - work.left(items, limits, earlier, draft.parts)
+    decreases Size.largest() - draft.parts.size
 
     prove every part in draft.parts { part.item != cutters[index].item }
     prove weight_in(draft.parts, cutters[index].item) == 0

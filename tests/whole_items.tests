@@ -72,6 +72,11 @@ test "a plan with exactly as many bytes as an Int can count isn't refused" {
   expect pack(Format { capacity: capacity + 1, header_size: 1 }, items) fails :too_large
 }
 
+test "a plan is refused as soon as it's too large, and doesn't fill memory first" {
+  a_byte_each = Format { capacity: Size.largest(), header_size: Size.largest() - 1 }
+  expect pack(a_byte_each, [Item { size: 1 << 40, splits: :anywhere }]) fails :too_large
+}
+
 test "many items aren't too large if they share a huge frame" {
   huge = Format { capacity: Size.largest(), header_size: 1 }
   expect pack(huge, List.filled(1000, Item { size: 1 })).frames.size == 1
