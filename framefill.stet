@@ -10,7 +10,7 @@ must not panic
 must terminate
 must be proved
 
-import ./planner/cutter { Cutter, Limits }
+import ./planner/cutter { Cutter, Limits, limits_of }
 import ./planner/outcome
 import ./planner/rejoin
 import ./planner/schedule
@@ -75,9 +75,11 @@ pub data Piece {
 // How many bytes of payload the piece carries.
 pub fn Piece.size(self) -> Size { @end - @start }
 
+const most_bytes = Int.max_value()
+
 // What the bytes of a frame, or of a whole plan, are spent on. Each is counted in one field.
 pub data Usage { payload: Int, headers: Int, padding: Int, unused: Int }
-  where payload >= 0, headers >= 0, padding >= 0, unused >= 0, headers <= Int.max_value() - padding
+  where payload >= 0, headers >= 0, padding >= 0, unused >= 0, headers <= most_bytes - padding
 
 pub fn Usage.overhead(self) -> Int { @headers + @padding }
 
@@ -174,7 +176,7 @@ pub fn pack_what_fits(format: Format, items: [Item]) -> (Plan, List<Misfit>) fai
 // Makes a cutter for each item that can fit, and a misfit for each of the others.
 fn prepare(format: Format, items: [Item]) -> (List<Cutter>, List<Misfit>) fails PackError {
   claim succeeds == rules.has_valid_points(items)
-  claim if succeeds { cutter.are_ready(result.0, items, Limits.of(format)) }
+  claim if succeeds { cutter.are_ready(result.0, items, limits_of(format)) }
   claim if succeeds { rules.lists_misfits(format, items, result.1) }
   claim if fails PackError(error) {
     error is :point_past_end(_) and rules.is_justified(format, items, error)
@@ -219,7 +221,7 @@ fn plan_frames(
   take cutters: List<Cutter>,
   misfits: ProofOnly<[Misfit]>,
 ) -> Plan fails PackError {
-  proved require cutter.are_ready(cutters, items, Limits.of(format))
+  proved require cutter.are_ready(cutters, items, limits_of(format))
   proved require rules.lists_misfits(format, items, misfits)
   claim if succeeds { rules.has_sound_frames(format, result) }
   claim if succeeds { rules.splits_legally(items, result) }
@@ -250,7 +252,7 @@ fn plan_frames(
 }
 
 fn total_usage(format: ProofOnly<Format>, frames: [Frame]) -> Usage {
-  proved require frames.size * format.capacity <= Int.max_value()
+  proved require frames.size * format.capacity <= most_bytes
   proved require every frame in frames { rules.is_accounted_for(format, frame) }
   claim rules.is_total_of(result, frames)
 

@@ -7,11 +7,25 @@ import ./draft { Part }
 import ./grid
 import ./stops { Stop }
 
+pub const largest_size = Size.largest()
+
 // A fragment is small if it's under min_fragment, and no piece can be over max_payload.
 pub data Limits { min_fragment: PositiveSize, max_payload: Int }
-  where -Size.largest() <= max_payload <= Size.largest()
+  where -largest_size <= max_payload <= largest_size
+
+// Proofs use this in place of `Limits.of`. If a `proved require` reaches ordinary code that has a
+// guard, even through a type's `where` or claim, Stet refuses `must not panic` in a program that
+// imports the package. test/importer.sh would catch that.
+pub spec fn limits_of(format: Format) -> Limits {
+  Limits {
+    min_fragment: max(format.min_fragment else format.header_size, 1),
+    max_payload: format.capacity - format.capacity % format.alignment - format.header_size,
+  }
+}
 
 pub fn Limits.of(format: Format) -> Limits {
+  claim result == limits_of(format)
+
   min_fragment = format.min_fragment else format.header_size
 
   // A fragment is never empty, so 0 means the same as 1.
@@ -32,7 +46,7 @@ pub proof fn limits_match(format: Format, item: Item) {
     rules.fits_alone(format, payload) == (payload <= format.max_payload())
   }
 
-  claim Limits.of(format).admit(item) == rules.can_fit(format, item)
+  claim limits_of(format).admit(item) == rules.can_fit(format, item)
 }
 
 type Points = grid(PositiveSize) | listed(List<Stop>)

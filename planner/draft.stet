@@ -8,12 +8,13 @@ pub data Part { item: Size, start: Size, end: Size } where start <= end
 pub fn Part.size(self) -> Size { @end - @start }
 
 pub spec fn space_for(format: Format, parts: [Part]) -> Int {
-  parts.sum(part => rules.padded_size(format, part.size()))
+  parts.sum(part => rules.padded_size(format, part.end - part.start))
 }
 
 pub type Draft { pub readonly format: Format, pub readonly parts: List<Part>, free: Size }
   claim @free % @format.alignment == 0
-  claim space_for(@format, @parts) + @free == @format.usable_size()
+  claim space_for(@format, @parts) + @free
+    == @format.capacity - @format.capacity % @format.alignment
 
 pub fn Draft.new(format: Format) -> Draft {
   Draft { format, parts: [], free: format.usable_size() }
@@ -23,7 +24,7 @@ pub fn Draft.new(format: Format) -> Draft {
 pub fn Draft.room(self) -> Int { @free - @format.header_size }
 
 pub fn Draft.add(edit self, part: Part) {
-  proved require part.size() <= @room()
+  proved require part.end - part.start <= @free - @format.header_size
   claim @parts.size == old @parts.size + 1
 
   @parts.push(part)

@@ -1,6 +1,6 @@
 // Keeps track of which items may be sent next, and finds one for a gap.
 import ../framefill { Item }
-import ./cutter { Cutter, Limits }
+import ./cutter { Cutter, Limits, largest_size }
 import ./needs { Needs, absent }
 
 // The first unfinished item of each stream, by its cutter's index. No other item can be chosen,
@@ -49,7 +49,7 @@ pub spec fn Heads.is_sound(self) -> Bool {
     and finish_in_order(@streams, @finished)
     and every index in 0..@whole.row().size {
       if @has(index) {
-        @whole.row()[index] <= Size.largest()
+        @whole.row()[index] <= largest_size
       } else {
         @whole.row()[index] == absent and @partial.row()[index] == absent
       }
@@ -101,7 +101,7 @@ pub fn Heads.new(cutters: [Cutter], items: ProofOnly<[Item]>, limits: Limits) ->
     invariant every done in 0..index { heads.is_up_to_date(done, cutters[done], items, limits) }
     invariant every at in 0..heads.whole.row().size {
       if at < index and heads.has(at) {
-        heads.whole.row()[at] <= Size.largest()
+        heads.whole.row()[at] <= largest_size
       } else {
         heads.whole.row()[at] == absent and heads.partial.row()[at] == absent
       }
@@ -125,12 +125,12 @@ pub fn Heads.earliest(self) -> Size? {
   }
 
   proof some_item_is_a_head(@streams, @finished)
-  @whole.first_within(Size.largest())
+  @whole.first_within(largest_size)
 }
 
 // Finishing an item costs no extra header, so that comes before splitting one.
 pub fn Heads.best_for(self, room: Int) -> Size? {
-  proved require @is_sound() and room <= Size.largest()
+  proved require @is_sound() and room <= largest_size
   claim if result is some(index) { @has(index) and @need(index) <= room }
 
   if room < 0 { return none }

@@ -3,7 +3,7 @@
 import ../framefill { Format, Frame, Item, Misfit, Piece }
 import ../rules
 import ./cuts
-import ./cutter { Limits }
+import ./cutter { Limits, limits_of }
 import ./draft { Draft, Part, carry_the_same }
 import ./sequence { weight_in, weight_of }
 
@@ -39,7 +39,7 @@ pub proof fn keeps_the_rules(
   claim rules.keeps_streams_in_order(items, pieces)
   claim rules.has_fewest_small_fragments(format, items, pieces)
 
-  (limits, parts) = (Limits.of(format), parts_of(drafts))
+  (limits, parts) = (limits_of(format), parts_of(drafts))
   same_in_a_row(frames, drafts)
   orderly_in_a_row(format, items, drafts)
   prove every index, item in items {
@@ -101,7 +101,7 @@ proof fn weight_in_a_row(drafts: [Draft], item: Int) {
 proof fn orderly_in_a_row(format: Format, items: [Item], drafts: [Draft]) {
   require every draft in drafts { sequence.is_sound(format, items, draft) }
   require sequence.are_in_order(items, drafts)
-  claim are_orderly(items, Limits.of(format), parts_of(drafts))
+  claim are_orderly(items, limits_of(format), parts_of(drafts))
 
   if drafts.last() is some(last) {
     earlier = drafts[..drafts.size - 1]
@@ -201,13 +201,13 @@ spec fn is_thrifty(format: Format, items: [Item], piece: Piece) -> Bool {
     and if items[piece.item].size == 0 {
       piece.end == 0
     } else {
-      cuts.is_thrifty(items[piece.item], Limits.of(format), piece.start, piece.end)
+      cuts.is_thrifty(items[piece.item], limits_of(format), piece.start, piece.end)
     }
 }
 
 // It fits one frame, but cuts.stet would count it as small there, where the rules don't.
 spec fn is_short(format: Format, item: Item) -> Bool {
-  item.size < Limits.of(format).min_fragment and item.size <= format.max_payload()
+  item.size < limits_of(format).min_fragment and item.size <= format.max_payload()
 }
 
 // Each of an item's small fragments leaves one fewer to come. A short item is never split.
@@ -215,7 +215,7 @@ proof fn small_sent_so_far(format: Format, items: [Item], pieces: [Piece], index
   require rules.follow_on(items, pieces), 0 <= index < items.size
   require every piece in pieces { is_thrifty(format, items, piece) }
 
-  spec (item, limits) = (items[index], Limits.of(format))
+  spec (item, limits) = (items[index], limits_of(format))
   spec sent = rules.bytes_sent(pieces, index)
   spec small = rules.small_fragments_sent(format, item, index, pieces)
   claim small + cuts.fewest_small(item, limits, sent) <= cuts.fewest_small(item, limits, 0)
@@ -235,7 +235,7 @@ proof fn small_sent_so_far(format: Format, items: [Item], pieces: [Piece], index
 proof fn no_way_does_better(format: Format, item: Item, points: [Size], at: Int) {
   require rules.is_way_to_cut(format, item, points), 0 <= at < points.size
 
-  spec limits = Limits.of(format)
+  spec limits = limits_of(format)
   claim points[at] <= item.size
   claim is_short(format, item)
     or cuts.fewest_small(item, limits, 0)

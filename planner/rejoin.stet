@@ -9,7 +9,7 @@
 import ../framefill { Format, Item }
 import ../rules
 import ./cuts
-import ./cutter { Limits }
+import ./cutter { Limits, limits_of }
 import ./draft { Draft, Part, space_for }
 import ./sequence { comes_before, weight_in, weight_of }
 
@@ -25,7 +25,7 @@ pub fn undo_needless_splits(
 ) -> List<Draft> {
   proved require sequence.keep_the_rules(format, items, drafts) and sequence.follow_on(drafts)
   proved require every draft in drafts {
-    sequence.is_full_length(items, Limits.of(format), draft.parts[0])
+    sequence.is_full_length(items, limits_of(format), draft.parts[0])
   }
 
   claim sequence.keep_the_rules(format, items, result) and result.size == old drafts.size
@@ -67,7 +67,7 @@ fn settle(
   edit settled: List<Draft>,
   edit next_fragment: [Place?],
 ) {
-  spec limits = Limits.of(format)
+  spec limits = limits_of(format)
   proved require sequence.is_sound(format, items, draft)
     and sequence.is_full_length(items, limits, draft.parts[0])
   proved require every part in draft.parts { part.start == weight_of(earlier, part.item) }
@@ -162,10 +162,10 @@ fn try_join(
   next: Place,
   part: Part,
 ) -> Bool {
-  spec limits = Limits.of(format)
+  spec limits = limits_of(format)
   proved require are_settled(format, items, settled) and precedes_all(items, part, settled)
   proved require sequence.is_well_cut(items, limits, part)
-    and starts_at(settled, next, part.item, part.start + max(part.size(), 1))
+    and starts_at(settled, next, part.item, part.start + max(part.end - part.start, 1))
   claim are_settled(format, items, settled)
   claim if result {
     is_joined(old settled, settled, next, part)

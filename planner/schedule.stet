@@ -5,7 +5,7 @@
 import ../framefill { Format, Item }
 import ../rules
 import ./cuts
-import ./cutter { Cutter, Limits, are_ready }
+import ./cutter { Cutter, Limits, are_ready, limits_of }
 import ./draft { Draft, Part }
 import ./heads { Heads }
 import ./sequence { all_precede, weight_in, weight_of }
@@ -19,7 +19,7 @@ pub fn fill_frames(
   items: ProofOnly<[Item]>,
   take cutters: List<Cutter>,
 ) -> List<Draft>? {
-  proved require are_ready(cutters, items, Limits.of(format))
+  proved require are_ready(cutters, items, limits_of(format))
   claim if result is some(drafts) {
     drafts.size <= rules.most_frames(format, items)
       and drafts.size * format.capacity <= Int.max_value()
@@ -31,7 +31,7 @@ pub fn fill_frames(
     sequence.keep_the_rules(format, items, drafts)
       and sequence.follow_on(drafts)
       and every draft in drafts {
-        sequence.is_full_length(items, Limits.of(format), draft.parts[0])
+        sequence.is_full_length(items, limits_of(format), draft.parts[0])
       }
   }
 
@@ -79,7 +79,7 @@ fn fill_frame(
   edit heads: Heads,
   earliest: Size,
 ) -> Draft {
-  proved require limits == Limits.of(format)
+  proved require limits == limits_of(format)
     and agree(cutters, heads, items, limits)
     and heads.has(earliest)
   proved require every draft in earlier { precede_the_rest(draft.parts, cutters, heads, items) }

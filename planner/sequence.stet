@@ -3,7 +3,7 @@
 import ../framefill { Format, Item }
 import ../rules
 import ./cuts
-import ./cutter { Limits }
+import ./cutter { Limits, limits_of }
 import ./draft { Draft, Part }
 
 // Its ends are where its item allows, and it leads to no needless small fragment.
@@ -47,7 +47,7 @@ pub spec fn suit_a_frame(items: [Item], limits: Limits, parts: [Part]) -> Bool {
 pub spec fn is_sound(format: Format, items: [Item], draft: Draft) -> Bool {
   draft.format == format
     and draft.parts.size > 0
-    and suit_a_frame(items, Limits.of(format), draft.parts)
+    and suit_a_frame(items, limits_of(format), draft.parts)
 }
 
 pub spec fn comes_before(items: [Item], earlier: [Part], later: [Part]) -> Bool {
@@ -86,5 +86,5 @@ pub spec fn carry_all(items: [Item], limits: Limits, drafts: [Draft]) -> Bool {
 pub spec fn keep_the_rules(format: Format, items: [Item], drafts: [Draft]) -> Bool {
   (every draft in drafts { is_sound(format, items, draft) })
     and are_in_order(items, drafts)
-    and carry_all(items, Limits.of(format), drafts)
+    and carry_all(items, limits_of(format), drafts)
 }

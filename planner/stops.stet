@@ -155,11 +155,10 @@ fn add_candidate(edit candidates: Deque<Stop>, next: Stop) {
 }
 
 fn drop_beyond(edit candidates: Deque<Stop>, reach: Int) {
-  proved require candidates.size > 0 and candidates.items()[candidates.size - 1].point <= reach
   claim is_dropped(old candidates.items(), candidates.items(), reach)
 
-  while candidates[0].point > reach {
-    invariant 0 < candidates.size <= old candidates.size
+  while candidates.first() is some(first) and first.point > reach {
+    invariant candidates.size <= old candidates.size
     invariant candidates.items()
       == (old candidates.items())[old candidates.size - candidates.size..]
     invariant every at in 0..old candidates.size - candidates.size {

@@ -6,7 +6,7 @@
 import ../framefill { Format, Item }
 import ../rules
 import ./cuts
-import ./cutter { Limits }
+import ./cutter { Limits, limits_of }
 import ./draft { Draft, Part }
 import ./sequence { weight_in, weight_of }
 
@@ -86,7 +86,7 @@ pub proof fn closing_keeps_it(items: [Item], limits: Limits, drafts: [Draft], dr
 }
 
 pub proof fn bounds_the_frames(format: Format, items: [Item], frames: Int) {
-  spec limits = Limits.of(format)
+  spec limits = limits_of(format)
 
   require frames * per_frame(limits) <= left(items, limits, [], [])
 

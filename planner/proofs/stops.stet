@@ -49,9 +49,9 @@ spec fn is_added(before: [Stop], after: [Stop], next: Stop) -> Bool {
 }
 
 spec fn is_dropped(before: [Stop], after: [Stop], reach: Int) -> Bool {
-  0 < after.size <= before.size
+  after.size <= before.size
     and after == before[before.size - after.size..]
-    and after[0].point <= reach
+    and (after.size == 0 or after[0].point <= reach)
     and every at in 0..before.size - after.size { before[at].point > reach }
 }
 
@@ -68,7 +68,7 @@ proof fn step_back(
   require cuts.is_possible(item, limits, point, next.point),
     rules.is_unsplittable(item, point, next.point)
   require is_added(before, added, next), is_dropped(added, after, point + limits.max_payload)
-  claim are_candidates(after, item, limits, point)
+  claim after.size > 0 and are_candidates(after, item, limits, point)
 
   prove are_ranked(added)
   prove are_ranked(after)
