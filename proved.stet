@@ -1,6 +1,6 @@
 // Checks on the terms in rules.stet themselves. If one of those were too lax, the claims that use
 // it would still be proved, but would promise less than they seem to.
-import ./framefill { Item, Misfit, Piece }
+import ./framefill { Format, Item, Misfit, PackError, Piece }
 import ./rules
 
 const two_items: List<Item> = [Item { size: 10 }, Item { size: 0 }]
@@ -36,4 +36,58 @@ pub proof fn only_another_stream_comes_between_fragments() {
   spec pieces = [span(0, 0, 4), span(1, 0, 0), span(0, 4, 10)]
   claim not rules.keeps_streams_in_order(two_items, pieces)
   claim rules.keeps_streams_in_order([Item { size: 10 }, Item { size: 0, stream: 1 }], pieces)
+}
+
+// A frame holds 10 bytes of payload, and a fragment of under 4 is small.
+const tight = Format { capacity: 12, header_size: 2, min_fragment: 4 }
+
+pub proof fn a_needless_small_fragment_is_ruled_out() {
+  spec items = [Item { size: 11, splits: :anywhere }]
+  claim not rules.has_fewest_small_fragments(tight, items, [span(0, 0, 10), span(0, 10, 11)])
+
+  spec better: List<Size> = [0, 7, 11]
+  prove rules.is_way_to_cut(tight, items[0], better)
+  prove rules.small_fragments_between(tight, items[0], better) == 0
+}
+
+pub proof fn misfits_are_listed_exactly() {
+  spec items = [Item { size: 11 }, Item { size: 10 }, Item { size: 12 }]
+  spec (first, last) =
+    (Misfit { item: 0, start: 0, end: 11 }, Misfit { item: 2, start: 0, end: 12 })
+  claim rules.lists_misfits(tight, items, [first, last])
+  claim not rules.lists_misfits(tight, items, [first])
+    and not rules.lists_misfits(tight, items, [last, first])
+  claim not rules.lists_misfits(tight, items, [first, first, last])
+  claim not rules.lists_misfits(tight, items, [first, Misfit { item: 1, start: 0, end: 10 }, last])
+
+  prove rules.can_never_fit(tight, items, first) and rules.can_never_fit(tight, items, last)
+}
+
+// An item isn't called a misfit if there's any way at all to send it.
+pub proof fn what_can_be_cut_can_fit(format: Format, item: Item, points: [Size]) {
+  require item.size > 0, rules.is_way_to_cut(format, item, points)
+  claim rules.can_fit(format, item)
+
+  prove every start in 0..=item.size {
+    every end in start..=item.size {
+      if rules.is_unsplittable(item, start, end) { rules.fits_alone(format, end - start) }
+    }
+  } by {
+    at = points.find_where(point => point > start) else 1
+    prove 1 <= at < points.size and end - start <= points[at] - points[at - 1]
+    prove points[at] - points[at - 1] <= format.max_payload()
+  }
+}
+
+// Everyday work is never turned away: no failure is justified for up to 2^40 items that can fit,
+// with up to 2^40 bytes in all, in frames of up to 2^20 bytes.
+pub proof fn everyday_work_is_planned(format: Format, items: [Item]) {
+  require format.capacity <= 1 << 20, items.size <= 1 << 40, items.sum(item => item.size) <= 1 << 40
+  require rules.has_valid_points(items), every item in items { rules.can_fit(format, item) }
+  claim every error: PackError { not rules.is_justified(format, items, error) }
+
+  each = rules.too_long(format)
+  prove items.sum(item => if rules.can_fit(format, item) { each + 2 * item.size } else { 0 })
+    == each * items.size + 2 * items.sum(item => item.size)
+  prove rules.most_frames(format, items) <= 3 << 40
 }
