@@ -12,6 +12,14 @@ fn expect_same_as_model(format: Format, items: [Item]) {
   for index, item in items {
     expect misfits.any(misfit => misfit.item == index) == not model.can_fit(format, item)
   }
+
+  var stretches = List<Span>()
+  for index, item in items {
+    if model.first_misfit(format, index, item) is some(stretch) { stretches.push(stretch) }
+  }
+
+  expect misfits.map(misfit => Span { item: misfit.item, start: misfit.start, end: misfit.end })
+    == stretches
 }
 
 test "random workloads get the model's plan" {
@@ -19,6 +27,20 @@ test "random workloads get the model's plan" {
   for seed in 0..20_000 {
     work = workload(seed)
     expect_same_as_model(work.format, work.items)
+  }
+}
+
+test "many streams get the model's plan" {
+  set_time_limit(120s)
+  for seed in 0..200 {
+    var items = List<Item>()
+    for batch in 0..15 {
+      for item in workload(1000 * seed + batch).items {
+        items.push(Item { ..item, stream: item.stream + 2 * batch })
+      }
+    }
+
+    expect_same_as_model(workload(seed).format, items)
   }
 }
 

@@ -51,6 +51,21 @@ pub fn can_fit(format: Format, item: Item) -> Bool {
   padded_size(format, 0) <= format.capacity and fewest_small(format, item)[0] is not none
 }
 
+// The first stretch between two neighboring places to split that's too long for a frame.
+pub fn first_misfit(format: Format, index: Int, item: Item) -> Span? {
+  var start = 0
+  for end in min(1, item.size)..=item.size {
+    if not may_end_at(item, end) { continue }
+    if padded_size(format, end - start) > format.capacity {
+      return Span { item: index, start, end }
+    }
+
+    start = end
+  }
+
+  none
+}
+
 // The ends that cost no needless small fragment. If they're all small, only the last is allowed.
 pub fn allowed_ends(format: Format, item: Item, start: Int) -> List<Int> {
   if item.size == 0 { return [0] }

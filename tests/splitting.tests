@@ -1,4 +1,4 @@
-import framefill { Format, Item, Misfit, Splits, pack }
+import framefill { Format, Item, Misfit, PackError, Splits, pack }
 import ./helpers { sketch }
 
 const usual = Format { capacity: 100, header_size: 10, min_fragment: 20 }
@@ -85,4 +85,9 @@ test "the first point past an end is refused, even after a misfit or in an empty
     Item { size: 5, splits: :at([6]) },
   ]
   expect pack(usual, items) fails :point_past_end(1)
+}
+
+test "the other failures say what was wrong" {
+  expect "{PackError.point_past_end(3)}" == "item 3 has a split point past its end"
+  expect "{PackError.too_large}" == "the plan has more bytes than an Int can count"
 }
