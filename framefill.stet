@@ -185,7 +185,6 @@ fn prepare(format: Format, items: [Item]) -> (List<Cutter>, List<Misfit>) fails 
   limits = Limits.of(format)
   var cutters = List<Cutter>(), misfits = List<Misfit>()
   for index, item in items {
-    invariant rules.has_valid_points(items[..index])
     invariant cutter.are_in_order(cutters, items, limits)
     invariant every made in cutters {
       made.item < index and made.start == 0 and made.suits(items, limits)
@@ -195,20 +194,10 @@ fn prepare(format: Format, items: [Item]) -> (List<Cutter>, List<Misfit>) fails 
       if limits.admit(items[done]) { cutter.has_one_for(cutters, done) }
     }
 
-    invariant every misfit in misfits {
-      misfit.item < index and rules.can_never_fit(format, items, misfit)
-    }
-
-    invariant every at in 1..misfits.size { misfits[at - 1].item < misfits[at].item }
-    invariant every done in 0..index {
-      rules.is_reported(misfits, done) == not rules.can_fit(format, items[done])
-    }
-
     if item.splits is :at(points) and points.any(point => point > item.size) {
       fail :point_past_end(index)
     }
 
-    proof cutter.limits_match(format, item)
     cutters.push(Cutter(index, item, limits)) catch misfit { misfits.push(misfit) }
   }
 
@@ -240,12 +229,6 @@ fn plan_frames(
   filled = schedule.fill_frames(format, proof_only(items), cutters) else fail :too_large
   drafts = rejoin.undo_needless_splits(format, items, filled)
   frames = drafts.map(draft => draft.lay_out())
-
-  prove outcome.are_laid_out(frames, drafts)
-  prove every frame in frames {
-    rules.pieces_fit(format, frame.pieces, format.capacity)
-      and rules.is_accounted_for(format, frame)
-  }
 
   proof outcome.keeps_the_rules(format, items, misfits, drafts, frames)
   Plan { usage: total_usage(proof_only(format), frames), frames }

@@ -47,7 +47,6 @@ pub proof fn a_needless_small_fragment_is_ruled_out() {
 
   spec better: List<Size> = [0, 7, 11]
   prove rules.is_way_to_cut(tight, items[0], better)
-  prove rules.small_fragments_between(tight, items[0], better) == 0
 }
 
 pub proof fn misfits_are_listed_exactly() {
@@ -59,8 +58,6 @@ pub proof fn misfits_are_listed_exactly() {
     and not rules.lists_misfits(tight, items, [last, first])
   claim not rules.lists_misfits(tight, items, [first, first, last])
   claim not rules.lists_misfits(tight, items, [first, Misfit { item: 1, start: 0, end: 10 }, last])
-
-  prove rules.can_never_fit(tight, items, first) and rules.can_never_fit(tight, items, last)
 }
 
 // An item isn't called a misfit if there's any way at all to send it.
@@ -74,7 +71,6 @@ pub proof fn what_can_be_cut_can_fit(format: Format, item: Item, points: [Size])
     }
   } by {
     at = points.find_where(point => point > start) else 1
-    prove 1 <= at < points.size and end - start <= points[at] - points[at - 1]
     prove points[at] - points[at - 1] <= format.max_payload()
   }
 }

@@ -93,17 +93,14 @@ pub fn Blocks.shortest_cut(self) -> Size {
   claim @is_shortest(result)
 
   if @has_only_small_cuts() {
-    proof forced_is_shortest(self)
     return if @count <= @max_last { @count } else { @forced_cut() }
   }
 
   if @is_clean(@count) {
     left = @clean_at_most(@count - @min_inner)
-    proof clean_is_shortest(self, left else 0)
     return @count - (left else 0)
   }
 
-  proof unclean_is_shortest(self)
   if @count <= @max_last { @count } else { @min_inner }
 }
 
@@ -113,7 +110,6 @@ pub fn Blocks.longest_cut(self, fitting: Size) -> Size? {
   claim if result is some(cut) { @is_longest(cut, fitting) } else { @shortest_cut() > fitting }
 
   if @has_only_small_cuts() {
-    proof forced_is_shortest(self)
     cut = @forced_cut()
     return if @count > @max_last and cut <= fitting { cut } else { none }
   }
@@ -122,7 +118,6 @@ pub fn Blocks.longest_cut(self, fitting: Size) -> Size? {
   var cut: Int = fitting
   if @is_clean(@count) { cut = @count - @clean_at_least(@count - fitting) }
 
-  proof none_does_better(self, @count, fitting)
   if cut >= @min_inner { cut } else { none }
 }
 
@@ -153,7 +148,6 @@ fn Blocks.clean_at_least(self, count: Int) -> Int {
   claim result >= count and @clean(result)
   claim every lower in count..result { not @clean(lower) }
 
-  proof next_clean(self, count)
   max(count, @fewest_inner_fragments(count) * @min_inner + @min_last)
 }
 
@@ -164,7 +158,6 @@ fn Blocks.clean_at_most(self, count: Int) -> Int? {
   claim every higher in (result else 0) + 1..=count { not @clean(higher) }
 
   if @is_clean(count) { return count }
-  proof previous_clean(self, count)
   inner = @fewest_inner_fragments(count)
   if inner == 0 { none } else { (inner - 1) * @max_inner + @max_last }
 }

@@ -130,13 +130,6 @@ pub proof fn one_is_thrifty(item: Item, limits: Limits, start: Int, possible: In
   none_does_better(item, limits, start, possible)
   bound = fewest_small(item, limits, start)
   if not any end in start + 1..=item.size { is_thrifty(item, limits, start, end) } {
-    prove every end in start + 1..=item.size {
-      if is_possible(item, limits, start, end) { bound < fewest_through(item, limits, start, end) }
-    } by {
-      none_does_better(item, limits, start, end)
-      prove not is_thrifty(item, limits, start, end)
-    }
-
     bound_holds(item, limits, start, bound + 1, item.size)
   }
 }
@@ -166,8 +159,6 @@ pub proof fn nothing_follows(item: Item, limits: Limits, start: Int, middle: Int
   claim every end in middle + 1..=start + room { not is_thrifty(item, limits, middle, end) } by {
     if is_thrifty(item, limits, middle, end) { joins_are_thrifty(item, limits, start, middle, end) }
   }
-
-  if middle < item.size and item.size - start <= room { rest_is_thrifty(item, limits, start) }
 }
 
 // If all the rest fits a frame and is small, then splitting it would make two small pieces.
@@ -176,6 +167,5 @@ pub proof fn short_rest_stays_whole(item: Item, limits: Limits, start: Int, end:
   require item.size - start < limits.min_fragment, item.size - start <= limits.max_payload
   claim end == item.size
 
-  rest_is_thrifty(item, limits, start)
   if end < item.size { rest_is_thrifty(item, limits, end) }
 }

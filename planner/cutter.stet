@@ -164,7 +164,6 @@ pub fn Cutter.cut(edit self, items: ProofOnly<[Item]>, limits: Limits, room: Siz
   claim @item == old @item and @size == old @size
   claim @start <= @size and if @start < @size { @suits(items, limits) }
 
-  proof if 0 < @size - @start <= room { cuts.rest_is_thrifty(items[@item], limits, @start) }
   length = try match @points {
     :grid(step) => grid.longest_piece(step, proof_only(items[@item]), limits, @rest(), room)
     :listed(listed) => stops.longest_piece(listed, proof_only(items[@item]), limits, @start, room)

@@ -30,14 +30,7 @@ pub fn shortest_piece(
   proved require min(step, rest) <= limits.max_payload
   claim if rest == 0 { result == 0 } else { cuts.is_shortest_cut(item, limits, start, result) }
 
-  if rest <= step {
-    proof if rest > 0 {
-      no_end_within_a_step(item, limits, step, start)
-      cuts.rest_is_thrifty(item, limits, start)
-    }
-
-    return rest
-  }
+  if rest <= step { return rest }
 
   row = Blocks(step, limits, rest)
   cut = row.shortest_cut()
@@ -60,21 +53,14 @@ pub fn longest_piece(
   claim if result is some(length) { length == rest or (length < rest and length % step == 0) }
   claim rest == 0 or cuts.is_best_cut(item, limits, start, room, result)
 
-  if rest <= room {
-    proof if rest > 0 { cuts.rest_is_thrifty(item, limits, start) }
-    return rest
-  }
+  if rest <= room { return rest }
 
-  if room < step {
-    proof no_end_within_a_step(item, limits, step, start)
-    return none
-  }
+  if room < step { return none }
 
   row = Blocks(step, limits, rest)
   spec both = Row { item, limits, step, start, blocks: row }
   cut = row.longest_cut(room / step) else {
     proof shortest_in_bytes(both, row.shortest_cut())
-    prove row.shortest_cut() * step > room
     return none
   }
 

@@ -124,7 +124,6 @@ pub fn Heads.earliest(self) -> Size? {
     every is_finished in @finished { is_finished }
   }
 
-  proof some_item_is_a_head(@streams, @finished)
   @whole.first_within(largest_size)
 }
 
@@ -175,8 +174,6 @@ pub fn Heads.finish(
   claim @finished == (old @finished).with_item_at(index, true)
   claim every at, cutter in cutters { @is_up_to_date(at, cutter, items, limits) }
 
-  proof next_takes_over(@next_in_stream, @streams, @finished, index)
-
   // With the next item in first, the trees usually change only near their leaves.
   if @next_in_stream[index] is some(next) { @set_needs(next, cutters[next], items, limits) }
   @whole.remove(index)
@@ -196,26 +193,4 @@ fn Heads.set_needs(
 
   @whole.put(index, cutter.rest())
   @partial.put(index, cutter.least_room(items, limits))
-}
-
-proof fn some_item_is_a_head(streams: [Int], finished: [Bool]) {
-  require streams.size == finished.size
-  claim if finished.find(false) is some(first) {
-    is_head(streams, finished, first)
-  } else {
-    every is_finished in finished { is_finished }
-  }
-}
-
-proof fn next_takes_over(links: [Size?], streams: [Int], finished: [Bool], index: Int) {
-  require are_links(links, streams, streams.size), finish_in_order(streams, finished)
-  require is_head(streams, finished, index)
-
-  spec after = finished.with_item_at(index, true)
-  claim finish_in_order(streams, after)
-  claim every other in 0..streams.size {
-    is_head(streams, after, other)
-      == (other != index and is_head(streams, finished, other)
-        or links[index] is some(next) and next == other)
-  }
 }

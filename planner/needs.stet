@@ -58,7 +58,6 @@ pub fn Needs.first_within(self, room: Size) -> Size? {
   while node < leaves {
     invariant 1 <= node < @nodes.size and @nodes[node] <= room
 
-    prove holds_least(@nodes, node)
     node = 2 * node + Int(@nodes[2 * node] > room)
   }
 
@@ -72,7 +71,6 @@ fn Needs.set_leaf(edit self, index: Size, value: Int) {
   spec leaves = @nodes.size / 2
   var node = @nodes.size / 2 + index, least = value
   while node >= 1 and @nodes[node] != least {
-    invariant 0 <= node < @nodes.size and @nodes.size == old @nodes.size
     invariant every other in 1..leaves { other == node or holds_least(@nodes, other) }
     invariant if 1 <= node < leaves { least == min(@nodes[2 * node], @nodes[2 * node + 1]) }
     invariant if node >= leaves { node == leaves + index and least == value }
@@ -89,17 +87,5 @@ fn Needs.set_leaf(edit self, index: Size, value: Int) {
 }
 
 proof fn root_is_least(needs: Needs) {
-  claim every node in 1..needs.nodes.size { needs.nodes[1] <= needs.nodes[node] } by {
-    root_is_at_most(needs, node)
-  }
-}
-
-proof fn root_is_at_most(needs: Needs, node: Int) {
-  require 1 <= node < needs.nodes.size
-  claim needs.nodes[1] <= needs.nodes[node]
-
-  if node > 1 {
-    root_is_at_most(needs, node / 2)
-    prove holds_least(needs.nodes, node / 2)
-  }
+  claim every node in 1..needs.nodes.size { needs.nodes[1] <= needs.nodes[node] }
 }

@@ -47,9 +47,6 @@ pub proof fn keeps_the_rules(
   } by {
     cutter.limits_match(format, item)
     weight_in_a_row(drafts, index)
-    if not limits.admit(item) {
-      prove every part in parts { part.item != index }
-    }
   }
 
   prove every index, item in items { weighs(pieces, index, item, weight_in(parts, index)) } by {
@@ -59,16 +56,11 @@ pub proof fn keeps_the_rules(
   prove every at, piece in pieces {
     piece.item < items.size and weighs(pieces[..at], piece.item, items[piece.item], piece.start)
   } by {
-    prove sequence.is_well_cut(items, limits, parts[at])
-    weight_in_a_row(drafts, piece.item)
     starts_at_weight(items, limits, parts, at)
     weight_is_bytes(items, limits, pieces[..at], parts[..at], piece.item)
   }
 
   prove rules.follow_on(items, pieces)
-  prove every at, piece in pieces { is_thrifty(format, items, piece) } by {
-    prove sequence.is_well_cut(items, limits, parts[at])
-  }
 
   prove every index, item in items {
     every points: List<Size> {
@@ -108,20 +100,8 @@ proof fn orderly_in_a_row(format: Format, items: [Item], drafts: [Draft]) {
     orderly_in_a_row(format, items, earlier)
     prove every part in last.parts {
       sequence.all_precede(items, parts_of(earlier), part.item, part.start)
-    } by {
-      precede_in_a_row(items, earlier, part)
     }
   }
-}
-
-proof fn precede_in_a_row(items: [Item], drafts: [Draft], part: Part) {
-  require every draft in drafts {
-    sequence.all_precede(items, draft.parts, part.item, part.start)
-  }
-
-  claim sequence.all_precede(items, parts_of(drafts), part.item, part.start)
-
-  if drafts.size > 0 { precede_in_a_row(items, drafts[..drafts.size - 1], part) }
 }
 
 // An item's parts don't overlap, so if they weigh as much as the item, they leave no holes.
@@ -143,7 +123,6 @@ proof fn starts_at_weight(items: [Item], limits: Limits, parts: [Part], at: Int)
     max(part.end, 1),
     max(items[part.item].size, 1),
   )
-  prove parts == parts[..at] + [part] + parts[at + 1..]
 }
 
 proof fn weight_between(
@@ -223,7 +202,6 @@ proof fn small_sent_so_far(format: Format, items: [Item], pieces: [Piece], index
 
   if pieces.last() is some(last) {
     earlier = pieces[..pieces.size - 1]
-    prove every at in 0..earlier.size { earlier[..at] == pieces[..at] }
     small_sent_so_far(format, items, earlier, index)
     if last.item == index and item.size > 0 and is_short(format, item) {
       cuts.short_rest_stays_whole(item, limits, last.start, last.end)
@@ -242,10 +220,8 @@ proof fn no_way_does_better(format: Format, item: Item, points: [Size], at: Int)
       <= cuts.fewest_small(item, limits, points[at]) + range_list(1, at + 1)
         .count(done => rules.is_small_fragment(format, item, points[done] - points[done - 1]))
 
-  prove every later in at..points.size { points[at] <= points[later] }
   if at > 0 {
     no_way_does_better(format, item, points, at - 1)
-    cutter.limits_match(format, item)
     cuts.none_does_better(item, limits, points[at - 1], points[at])
   }
 }

@@ -46,6 +46,8 @@ pub fn fill_frames(
     }
 
     invariant sequence.are_in_order(items, drafts) and sequence.follow_on(drafts)
+
+    // So whichever part is cut next, the drafts stay in order.
     invariant every draft in drafts { precede_the_rest(draft.parts, cutters, heads, items) }
     invariant every at, cutter in cutters {
       weight_of(drafts, cutter.item) == progress(cutters, heads, items, at)
@@ -53,20 +55,17 @@ pub fn fill_frames(
 
     invariant drafts.size * work.per_frame(limits)
       <= work.left(items, limits, [], []) - work.left(items, limits, drafts, [])
-    invariant drafts.size <= most_countable
     decreases most_countable - drafts.size
 
     spec before = drafts
     drafts.push(
       fill_frame(format, items, limits, proof_only(drafts), edit cutters, edit heads, earliest)
     )
-    prove every at in 0..drafts.size { drafts[..at] == before[..at] }
     proof work.closing_keeps_it(items, limits, before, drafts[before.size])
     proof work.bounds_the_frames(format, items, drafts.size)
     if drafts.size > most_countable { return none }
   }
 
-  proof work.bounds_the_frames(format, items, drafts.size)
   drafts
 }
 
@@ -112,8 +111,6 @@ fn fill_frame(
       sequence.is_full_length(items, limits, draft.parts[0])
     }
 
-    invariant every done in earlier { sequence.comes_before(items, done.parts, draft.parts) }
-    invariant every part in draft.parts { part.start == weight_of(earlier, part.item) }
     invariant every done in earlier { precede_the_rest(done.parts, cutters, heads, items) }
     invariant precede_the_rest(draft.parts, cutters, heads, items)
     invariant every at, cutter in cutters {

@@ -62,7 +62,6 @@ pub fn list(index: Size, item: Item, points: [Size], limits: Limits) -> List<Sto
   var stops = in_order(item, points)
   for at in 1..stops.size {
     (start, end) = (stops[at - 1].point, stops[at].point)
-    proof gap_is_unsplittable(stops, item, at)
     if end - start > limits.max_payload { fail Misfit { item: index, start, end } }
   }
 
@@ -92,7 +91,6 @@ fn in_order(item: Item, points: [Size]) -> List<Stop> {
   stops.push(Stop { point: 0, small_after: 0 })
   for done, point in inner {
     invariant stops.size == done + 1 and stops[0].point == 0
-    invariant every at in 1..stops.size { stops[at].point == inner[at - 1] }
 
     stops.push(Stop { point, small_after: 0 })
   }
@@ -102,7 +100,6 @@ fn in_order(item: Item, points: [Size]) -> List<Stop> {
     prove stops[at + 1].point == point
   }
 
-  prove has_stop(stops, 0) and has_stop(stops, item.size)
   stops
 }
 
@@ -117,12 +114,12 @@ fn count_small_fragments(edit stops: [Stop], item: ProofOnly<Item>, limits: Limi
   // The stops within reach that are or could become the best, with the best in front.
   var candidates = Deque<Stop>()
   for at in reverse 0..stops.size - 1 {
-    invariant every index, stop in stops { stop.point == (old stops)[index].point }
     invariant every index in at..stops.size { is_counted(stops[index], item, limits) }
+
+    // Each stop within reach is a candidate, or does no better than one.
     invariant are_candidates(candidates.items(), item, limits, stops[at].point)
 
     (point, next) = (stops[at].point, stops[at + 1])
-    prove point == (old stops)[at].point and next.point == (old stops)[at + 1].point
     proof gap_is_unsplittable(old stops, item, at + 1)
     spec before = candidates.items()
     add_candidate(edit candidates, next)
@@ -141,11 +138,6 @@ fn add_candidate(edit candidates: Deque<Stop>, next: Stop) {
   claim is_added(old candidates.items(), candidates.items(), next)
 
   while candidates.last() is some(last) and last.small_after > next.small_after {
-    invariant candidates.items().is_prefix_of(old candidates.items())
-    invariant every at in candidates.size..old candidates.size {
-      (old candidates.items())[at].small_after > next.small_after
-    }
-
     decreases candidates.size
 
     candidates.pop_back()
@@ -158,13 +150,6 @@ fn drop_beyond(edit candidates: Deque<Stop>, reach: Int) {
   claim is_dropped(old candidates.items(), candidates.items(), reach)
 
   while candidates.first() is some(first) and first.point > reach {
-    invariant candidates.size <= old candidates.size
-    invariant candidates.items()
-      == (old candidates.items())[old candidates.size - candidates.size..]
-    invariant every at in 0..old candidates.size - candidates.size {
-      (old candidates.items())[at].point > reach
-    }
-
     decreases candidates.size
 
     candidates.pop_front()
@@ -235,11 +220,6 @@ pub fn longest_piece(
     invariant longest <= room and cuts.is_thrifty(item, limits, start, start + longest)
     invariant longest == shortest
       or (shortest < longest and start + longest <= stops[next - 1].point)
-    invariant every done in at + 1..next {
-      if cuts.is_thrifty(item, limits, start, stops[done].point) {
-        stops[done].point - start <= longest
-      }
-    }
 
     stop = stops[next]
     if stop.point - start > room { break }

@@ -62,13 +62,6 @@ pub proof fn part_lessens_it(
     cuts.nothing_follows(item, limits, part.start, part.end, limits.max_payload)
   }
 
-  prove left_in(item, limits, part.start) - left_in(item, limits, max(part.end, 1))
-    >= if sequence.is_full_length(items, limits, part) { per_frame(limits) } else { 1 }
-  prove every index in 0..items.size {
-    weight_in(parts + [part], index)
-      == weight_in(parts, index) + if index == part.item { max(part.size(), 1) } else { 0 }
-  }
-
   sum_differs_at(
     range_list(0, items.size),
     part.item,
@@ -92,9 +85,7 @@ pub proof fn bounds_the_frames(format: Format, items: [Item], frames: Int) {
 
   claim frames <= rules.most_frames(format, items)
 
-  prove every item in items { limits.admit(item) == rules.can_fit(format, item) } by {
-    cutter.limits_match(format, item)
-  }
+  prove every item in items { limits.admit(item) == rules.can_fit(format, item) }
 
   prove left(items, limits, [], []) <= items.sum(item => if rules.can_fit(format, item) {
     per_frame(limits) + 2 * item.size

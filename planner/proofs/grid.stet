@@ -27,12 +27,6 @@ proof fn same_pieces(row: Row, count: Int, cut: Int) {
   claim end == min(start + cut * row.step, row.item.size)
   claim cuts.is_possible(row.item, row.limits, start, end) == row.blocks.is_possible(count, cut)
   claim cuts.smallness(row.limits, end - start) == row.blocks.smallness(count, cut)
-
-  if cut < count {
-    prove end - start == cut * row.step
-    prove end == (row.start / row.step + row.blocks.count - count + cut) * row.step
-    prove end % row.step == 0
-  }
 }
 
 proof fn ends_a_block(row: Row, count: Int, end: Int) {
@@ -41,9 +35,7 @@ proof fn ends_a_block(row: Row, count: Int, end: Int) {
   claim 0 <= row.count(end) < count and row.point(row.count(end)) == end
 
   if end < row.item.size {
-    prove end % row.step == 0
     prove end - row.start == (end / row.step - row.start / row.step) * row.step
-    prove (end - row.start) / row.step * row.step == end - row.start
   }
 }
 
@@ -62,6 +54,8 @@ proof fn same_fewest(row: Row, count: Int) {
       ends_a_block(row, count, end)
       same_pieces(row, count, count - row.count(end))
       same_fewest(row, row.count(end))
+
+      // No cut beats the formula, and below, one cut meets it.
       blocks.none_does_better(row.blocks, count, count - row.count(end))
     }
 
@@ -82,7 +76,6 @@ proof fn cut_in_bytes(row: Row, cut: Int) {
 
   same_pieces(row, row.blocks.count, cut)
   same_fewest(row, row.blocks.count)
-  same_fewest(row, row.blocks.count - cut)
 }
 
 proof fn cut_in_blocks(row: Row, end: Int) {
@@ -94,9 +87,7 @@ proof fn cut_in_blocks(row: Row, end: Int) {
   claim cuts.smallness(row.limits, end - row.start) == row.blocks.smallness(row.blocks.count, cut)
 
   ends_a_block(row, row.blocks.count, end)
-  same_pieces(row, row.blocks.count, cut)
   same_fewest(row, row.blocks.count)
-  same_fewest(row, row.count(end))
 }
 
 proof fn shortest_in_bytes(row: Row, cut: Int) {
@@ -112,7 +103,6 @@ proof fn shortest_in_bytes(row: Row, cut: Int) {
     }
   } by {
     cut_in_blocks(row, end)
-    prove row.blocks.count - row.count(end) < cut
   }
 
   if length < row.limits.min_fragment {
@@ -120,7 +110,6 @@ proof fn shortest_in_bytes(row: Row, cut: Int) {
       if cuts.is_thrifty(row.item, row.limits, row.start, end) { length >= row.limits.min_fragment }
     } by {
       cut_in_blocks(row, end)
-      prove row.blocks.count - row.count(end) > cut
     }
   }
 }
@@ -137,18 +126,6 @@ proof fn longest_in_bytes(row: Row, room: Int, cut: Int) {
     if cuts.is_thrifty(row.item, row.limits, row.start, end) { end <= row.start + cut * row.step }
   } by {
     cut_in_blocks(row, end)
-    prove row.blocks.count - row.count(end) <= room / row.step
-    prove row.blocks.count - row.count(end) <= cut
-  }
-}
-
-// No piece is shorter than a step, unless it ends the item.
-proof fn no_end_within_a_step(item: Item, limits: Limits, step: Int, start: Int) {
-  require is_on_grid(item, step, start)
-  claim every end in start + 1..min(start + step, item.size) {
-    not cuts.is_possible(item, limits, start, end)
-  } by {
-    prove end % step == end - start
   }
 }
 
@@ -164,7 +141,6 @@ pub proof fn one_step_suffices(item: Item, limits: Limits, step: PositiveSize) {
     }
   } by {
     next = (start / step + 1) * step
-    prove start < next <= start + step and next % step == 0
     prove next >= end or rules.is_boundary(item, next)
   }
 }

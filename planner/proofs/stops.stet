@@ -5,10 +5,6 @@ proof fn same_points(before: [Stop], after: [Stop], item: Item) {
   require are_stops_of(before, item), before.size == after.size
   require every at, stop in after { stop.point == before[at].point }
   claim are_stops_of(after, item)
-
-  prove every at, stop in before { has_stop(after, stop.point) } by {
-    prove after[at].point == stop.point
-  }
 }
 
 // From front to back, they get nearer and have no fewer small fragments after them.
@@ -69,31 +65,6 @@ proof fn step_back(
     rules.is_unsplittable(item, point, next.point)
   require is_added(before, added, next), is_dropped(added, after, point + limits.max_payload)
   claim after.size > 0 and are_candidates(after, item, limits, point)
-
-  prove are_ranked(added)
-  prove are_ranked(after)
-  prove every stop in added { is_counted(stop, item, limits) and stop.point > point }
-  prove every end in point + 1..=item.size {
-    if cuts.is_possible(item, limits, point, end) {
-      stand_for(after, end, cuts.fewest_small(item, limits, end))
-    }
-  } by {
-    count = cuts.fewest_small(item, limits, end)
-    prove end == next.point or cuts.is_possible(item, limits, next.point, end)
-    prove stand_for(added, end, count) by {
-      if before.find_where(
-        stop => stop.point <= end and stop.small_after + Int(stop.point < end) <= count
-      ) is some(at) {
-        prove added[min(at, added.size - 1)].point <= end
-      }
-    }
-
-    if added.find_where(
-      stop => stop.point <= end and stop.small_after + Int(stop.point < end) <= count
-    ) is some(at) {
-      prove after[at - (added.size - after.size)] == added[at]
-    }
-  }
 }
 
 proof fn first_is_best(candidates: [Stop], item: Item, limits: Limits, start: Int) {
@@ -116,12 +87,6 @@ pub proof fn gaps_suffice(stops: [Stop], item: Item, limits: Limits) {
   prove every start in 0..=item.size {
     every end in start..=item.size {
       if rules.is_unsplittable(item, start, end) { end - start <= limits.max_payload }
-    }
-  } by {
-    if stops.find_where(stop => stop.point > start) is some(at) {
-      prove stops[at - 1].point <= start and end <= stops[at].point
-    } else {
-      prove stops[1].point - stops[0].point <= limits.max_payload
     }
   }
 }
