@@ -14,6 +14,8 @@ The spec is a short brief, so these were decided without the owner.
 5. An item is left out only if it can never fit, and then I'm told.
 6. Every byte of every frame is counted once, as payload, overhead or unused space.
 7. My item gets no more small fragments than its split points force on it.
+8. No frame is empty.
+9. No input makes a call panic or run forever, though a large enough plan can fill memory.
 
 ## Other rules
 - A whole item never counts as a small fragment, however short it is.
@@ -22,3 +24,4 @@ The spec is a short brief, so these were decided without the owner.
 - A format whose header doesn't fit in a frame isn't refused. Every item is reported instead, even an empty one.
 - If several failures apply, the first item with a point past its end is reported before any misfit, and `pack` reports misfits before it finds a plan too large.
 - A misfit names the first stretch that's too long. A failure's message names the first three misfits, and counts the rest.
+- A `Usage` that a caller builds can't have a negative count, or more overhead than an Int can hold.

@@ -66,14 +66,26 @@ It looks ahead in each item, so a cut never leads to more small fragments than t
 A million mixed items take under a second and about 300 MB. Time and memory grow with the number of pieces too, so limit a size that comes from outside before you pack it.
 
 ## What's proved
-These hold for every call that ends without a panic. The terms of the claims are in rules.stet.
+These hold for both functions and for every input. The claims are in framefill.stet, and their terms are in rules.stet. Nothing is left to a check at run time.
+- A call never panics, and it ends. Your own program can say `must not panic` and `must terminate`.
+- Each item is either covered exactly once and in order, or is reported and not sent at all.
+- No item overtakes another of its stream.
 - No frame overflows, counting headers and padding. Its pieces are aligned, and don't overlap.
 - The counts of payload, headers, padding and unused space are right, for each frame and for the plan.
 - Every piece starts and ends at a permitted point, or at an end of its item.
-- An item that's reported really can never fit, and one that's blamed for a point past its end has one.
+- No other way to cut an item would give it fewer small fragments.
+- No frame is empty. A plan has at most one frame for each item, plus two for each `max_payload()` bytes of payload.
+- A point past an item's end is always refused, and the first such item is named.
+- Otherwise, every item that can never fit is listed, once each and in order, with a stretch that shows why. No other item is listed, and `pack` fails with that list whenever it isn't empty.
+- The only other failure is `:too_large`, and only if a plan with as many frames as that bound allows would have more bytes than an Int can count. So it never happens with up to 2^40 items, 2^40 bytes in all and frames of up to 2^20 bytes.
 
-**Checked on every call,** by checks that are proved to accept only plans that keep these rules. If the planner broke one, the call would panic.
-- Each item is either covered exactly once and in order, or is reported and not sent at all.
-- No item overtakes another of its stream.
+**Where the proofs stop.** They don't cover running out of memory, or how long a call takes. They're about the plan, and not about the code of yours that writes it out.
 
-**Only tested:** that calls end without a panic, that `pack`'s failure lists all of the misfits, when a plan is too large, and everything under "How it chooses". The tests compare plans with those of a plain model that tries every byte, and one stream's frame count with an exhaustive search.
+**Only tested:**
+- Which piece goes where, in steps 1 to 4 of "How it chooses". Plans are compared with those of a plain model that tries every byte.
+- That one stream gets the fewest frames, which is compared with an exhaustive search.
+- That `:too_large` comes only when the actual plan is too large, and not whenever that bound would allow it.
+- That a misfit names the *first* stretch that's too long, the text of each failure, and what `Piece.size` and `Usage.overhead` return.
+- That a million items can be packed, in shapes that would expose quadratic time.
+
+If you change the planner, start from planner/cuts.stet, which says which cuts are right, and planner/sequence.stet, which says what the schedule has to keep true.
