@@ -9,7 +9,7 @@ The spec is a short brief, so these were decided without the owner.
 ## Rules that must always hold
 1. Every byte of my item is sent exactly once, and its fragments come in order.
 2. An item never starts before the earlier items of its stream have finished.
-3. No frame overflows, counting headers and padding, and every piece is aligned.
+3. No frame overflows, counting headers and padding, and its pieces are aligned and back to back.
 4. My item is only split where I said that it may be.
 5. An item is left out only if it can never fit, and then I'm told.
 6. Every byte of every frame is counted once, as payload, overhead or unused space.

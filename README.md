@@ -70,7 +70,7 @@ These hold for both functions and for every input. The claims are in framefill.s
 - A call never panics, and it ends. Your own program can say `must not panic` and `must terminate`.
 - Each item is either covered exactly once and in order, or is reported and not sent at all.
 - No item overtakes another of its stream.
-- No frame overflows, counting headers and padding. Its pieces are aligned, and don't overlap.
+- No frame overflows, counting headers and padding. Its pieces are aligned, and lie back to back from offset 0, so a receiver can find each header from the one before.
 - The counts of payload, headers, padding and unused space are right, for each frame and for the plan.
 - Every piece starts and ends at a permitted point, or at an end of its item.
 - No other way to cut an item would give it fewer small fragments.

@@ -23,6 +23,14 @@ pub spec fn pieces_fit(format: Format, pieces: [Piece], limit: Int) -> Bool {
   }
 }
 
+// The first piece is at the frame's start, and only padding comes between one piece and the next.
+// So a receiver can find each header from the one before.
+pub spec fn are_back_to_back(format: Format, pieces: [Piece]) -> Bool {
+  every at, piece in pieces {
+    piece.offset == pieces[..at].sum(earlier => padded_size(format, earlier.end - earlier.start))
+  }
+}
+
 // Each byte of the frame is counted once, and under the right name.
 pub spec fn is_accounted_for(format: Format, frame: Frame) -> Bool {
   usage = frame.usage
@@ -77,10 +85,13 @@ pub spec fn keeps_streams_in_order(items: [Item], pieces: [Piece]) -> Bool {
   }
 }
 
-// No frame overflows, and the bytes of each frame and of the whole plan are counted correctly.
+// No frame overflows or has a hole, and the bytes of each frame and of the whole plan are counted
+// correctly.
 pub spec fn has_sound_frames(format: Format, plan: Plan) -> Bool {
   (every frame in plan.frames {
-    pieces_fit(format, frame.pieces, format.capacity) and is_accounted_for(format, frame)
+    pieces_fit(format, frame.pieces, format.capacity)
+      and are_back_to_back(format, frame.pieces)
+      and is_accounted_for(format, frame)
   }) and is_total_of(plan.usage, plan.frames)
 }
 

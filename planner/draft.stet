@@ -63,6 +63,7 @@ pub spec fn carry_the_same(pieces: [Piece], parts: [Part]) -> Bool {
 
 pub fn Draft.lay_out(self) -> Frame {
   claim rules.pieces_fit(@format, result.pieces, @format.capacity)
+  claim rules.are_back_to_back(@format, result.pieces)
   claim rules.is_accounted_for(@format, result)
   claim carry_the_same(result.pieces, @parts)
 

@@ -7,13 +7,15 @@ type Cell = unused | header | padding | payload(Int, Int)
 
 // Writes a frame a byte at a time. A byte of payload holds its item and its position in the item.
 fn write(format: Format, frame: Frame) -> List<Cell> {
-  var cells = List.filled(format.capacity, Cell.unused)
+  var cells = List.filled(format.capacity, Cell.unused), written = 0
   for piece in frame.pieces {
     var bytes = List.filled(format.header_size, Cell.header)
     for at in piece.start..piece.end { bytes.push(:payload(piece.item, at)) }
     while bytes.size % format.alignment != 0 { bytes.push(:padding) }
 
     expect piece.offset % format.alignment == 0
+    expect piece.offset == written
+    written += bytes.size
     for at, cell in bytes {
       expect cells.get(piece.offset + at) == :unused
       cells[piece.offset + at] = cell
