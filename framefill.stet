@@ -88,7 +88,11 @@ pub data Frame { pieces: List<Piece>, usage: Usage }
 pub data Plan { frames: List<Frame>, usage: Usage }
 
 // The pieces of all the frames, in the order that they're sent.
-pub fn Plan.pieces(self) -> List<Piece> { @frames.flat_map(frame => frame.pieces) }
+pub fn Plan.pieces(self) -> List<Piece> {
+  claim result == rules.as_sent(self)
+
+  @frames.flat_map(frame => frame.pieces)
+}
 
 // An item that can never fit, and why: its bytes from start up to end can't be split, and are more
 // than one piece can carry.
@@ -128,10 +132,10 @@ pub fn pack(format: Format, items: [Item]) -> Plan fails PackError {
   claim terminates
   claim if succeeds { rules.has_sound_frames(format, result) }
   claim if succeeds { rules.splits_legally(items, result) }
-  claim if succeeds { rules.covers_items(items, result.pieces(), []) }
-  claim if succeeds { rules.keeps_streams_in_order(items, result.pieces()) }
+  claim if succeeds { rules.covers_items(items, rules.as_sent(result), []) }
+  claim if succeeds { rules.keeps_streams_in_order(items, rules.as_sent(result)) }
   claim if succeeds {
-    rules.has_fewest_small_fragments(format, items, result.pieces())
+    rules.has_fewest_small_fragments(format, items, rules.as_sent(result))
   }
 
   claim if succeeds { rules.has_no_empty_frame(result) }
@@ -154,10 +158,10 @@ pub fn pack_what_fits(format: Format, items: [Item]) -> (Plan, List<Misfit>) fai
   claim terminates
   claim if succeeds { rules.has_sound_frames(format, result.0) }
   claim if succeeds { rules.splits_legally(items, result.0) }
-  claim if succeeds { rules.covers_items(items, result.0.pieces(), result.1) }
-  claim if succeeds { rules.keeps_streams_in_order(items, result.0.pieces()) }
+  claim if succeeds { rules.covers_items(items, rules.as_sent(result.0), result.1) }
+  claim if succeeds { rules.keeps_streams_in_order(items, rules.as_sent(result.0)) }
   claim if succeeds {
-    rules.has_fewest_small_fragments(format, items, result.0.pieces())
+    rules.has_fewest_small_fragments(format, items, rules.as_sent(result.0))
   }
 
   claim if succeeds { rules.has_no_empty_frame(result.0) }
@@ -214,10 +218,10 @@ fn plan_frames(
   proved require rules.lists_misfits(format, items, misfits)
   claim if succeeds { rules.has_sound_frames(format, result) }
   claim if succeeds { rules.splits_legally(items, result) }
-  claim if succeeds { rules.covers_items(items, result.pieces(), misfits) }
-  claim if succeeds { rules.keeps_streams_in_order(items, result.pieces()) }
+  claim if succeeds { rules.covers_items(items, rules.as_sent(result), misfits) }
+  claim if succeeds { rules.keeps_streams_in_order(items, rules.as_sent(result)) }
   claim if succeeds {
-    rules.has_fewest_small_fragments(format, items, result.pieces())
+    rules.has_fewest_small_fragments(format, items, rules.as_sent(result))
   }
 
   claim if succeeds { rules.has_no_empty_frame(result) }

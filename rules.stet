@@ -41,6 +41,9 @@ pub spec fn is_accounted_for(format: Format, frame: Frame) -> Bool {
     and usage.payload + usage.headers + usage.padding + usage.unused == format.capacity
 }
 
+// The pieces in the order that a receiver gets them.
+pub spec fn as_sent(plan: Plan) -> [Piece] { plan.frames.flat_map(frame => frame.pieces) }
+
 pub spec fn bytes_sent(pieces: [Piece], item: Int) -> Int {
   pieces.sum(piece => if piece.item == item { piece.end - piece.start } else { 0 })
 }

@@ -29,3 +29,8 @@ test "a stream carries on after an item that's left out" {
   (plan, misfits) = pack_what_fits(format, [Item { size: 5 }, Item { size: 500 }, Item { size: 6 }])
   expect sketch(plan) == "0:0..5 2:0..6" and misfits.size == 1
 }
+
+test "a plan lists its pieces in the order that they're sent, and not by item" {
+  items = [Item { size: 50 }, Item { size: 50 }, Item { size: 60, stream: 1, splits: :anywhere }]
+  expect pack(format, items).pieces().map(piece => piece.item) == [0, 2, 1, 2]
+}
