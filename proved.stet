@@ -83,15 +83,18 @@ pub proof fn what_can_be_cut_can_fit(format: Format, item: Item, points: [Size])
   }
 }
 
-// Everyday work is never turned away: no failure is justified for up to 2^40 items that can fit,
-// with up to 2^40 bytes in all, in frames of up to 2^20 bytes.
+// Everyday work is never too large: that's up to 2^40 items, with up to 2^40 bytes in all, in
+// frames of up to 2^20 bytes. If its points are valid and its items can fit, no failure is
+// justified.
 pub proof fn everyday_work_is_planned(format: Format, items: [Item]) {
   require format.capacity <= 1 << 20, items.size <= 1 << 40, items.sum(item => item.size) <= 1 << 40
-  require rules.has_valid_points(items), every item in items { rules.can_fit(format, item) }
-  claim every error: PackError { not rules.is_justified(format, items, error) }
+  claim not rules.is_justified(format, items, :too_large)
+  claim if rules.has_valid_points(items) and every item in items { rules.can_fit(format, item) } {
+    every error: PackError { not rules.is_justified(format, items, error) }
+  }
 
   each = rules.too_long(format)
   prove items.sum(item => if rules.can_fit(format, item) { each + 2 * item.size } else { 0 })
-    == each * items.size + 2 * items.sum(item => item.size)
+    <= each * items.size + 2 * items.sum(item => item.size)
   prove rules.most_frames(format, items) <= 3 << 40
 }
