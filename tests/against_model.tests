@@ -1,6 +1,6 @@
 import framefill { Format, Item, pack_what_fits }
 import ./model { Span }
-import ./workloads { workload }
+import ./workloads { wide_workload, workload }
 
 fn expect_same_as_model(format: Format, items: [Item]) {
   (plan, misfits) = pack_what_fits(format, items)
@@ -28,6 +28,13 @@ test "random workloads get the model's plan" {
     work = workload(seed)
     expect_same_as_model(work.format, work.items)
   }
+}
+
+// The seed is generated, so `stet test --for` keeps trying new ones.
+test "workloads with larger frames, headers and steps get the model's plan" (seed: u64) {
+  set_time_limit(120s)
+  work = wide_workload(seed)
+  expect_same_as_model(work.format, work.items)
 }
 
 test "many streams get the model's plan" {

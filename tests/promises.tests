@@ -84,10 +84,10 @@ test "an item is split only at its points, with the fewest small fragments that 
 fn fewest_frames(format: Format, items: [Item]) -> Int? {
   var state = (1, 0)
   for item in items {
+    // The best state once a piece has ended at each byte.
     var best = List.filled<(Int, Int)?>(item.size + 1, none)
-    best[0] = state
-    for start in 0..item.size {
-      (frames, used) = best[start] else continue
+    for start in 0..max(item.size, 1) {
+      (frames, used) = if start == 0 { state } else { best[start] else continue }
       for end in model.possible_ends(format, item, start) {
         if end - start < item.size and model.is_small(format, end - start) { continue }
         size = model.padded_size(format, end - start)
@@ -113,7 +113,7 @@ test "one stream gets the fewest frames possible, if it needs no small fragment"
   for seed in 0..10_000 {
     work = workload(seed)
     items = work.items
-      .filter(item => item.size > 0 and fewest_frames(work.format, [item]) is not none)
+      .filter(item => fewest_frames(work.format, [item]) is not none)
       .map(item => Item { ..item, stream: 0 })
     if items.size < 2 { continue }
 

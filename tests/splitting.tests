@@ -51,6 +51,13 @@ test "the largest sizes don't overflow" {
   expect plan.frames.size == 2 and plan.usage.payload == size
 }
 
+test "a plan of fragments is too large only once its own frames are" {
+  // An Int can count the bytes of 127 such frames, and each carries 10 bytes of payload.
+  huge = Format { capacity: Size.largest(), header_size: Size.largest() - 10 }
+  expect pack(huge, [Item { size: 1270, splits: :anywhere }]).frames.size == 127
+  expect pack(huge, [Item { size: 1271, splits: :anywhere }]) fails :too_large
+}
+
 test "listed points may be unsorted or repeated, and may include the item's ends" {
   expect alone(usual, 200, :at([200, 130, 50, 0, 50, 70])) == "0:0..70 | 0:70..130 | 0:130..200"
   expect alone(usual, 0, :at([0])) == "0:0..0"

@@ -49,6 +49,13 @@ test "a failure's message stays short, however many items can't fit" {
   expect message.count("can never fit") == 3 and message.ends_with("; and 997 more")
 }
 
+test "a failure's message counts the rest only if there are any" {
+  three = sketch(pack(format, List.filled(3, Item { size: 91 }))) catch e { e.text() }
+  four = sketch(pack(format, List.filled(4, Item { size: 91 }))) catch e { e.text() }
+  expect three.count("can never fit") == 3 and three.ends_with("overflow a frame")
+  expect four == "{three}; and 1 more"
+}
+
 test "an item can't fit if its padding doesn't" {
   expect pack(Format { ..format, alignment: 8 }, of_sizes([87])) fails :never_fit(_)
 }

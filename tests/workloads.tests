@@ -16,14 +16,37 @@ pub fn workload(seed: Int) -> Workload {
   Workload { format, items: List.filled_by(rng.below(9), _ => random_item(edit rng)) }
 }
 
-fn random_item(edit rng: random.Rng) -> Item {
-  size = rng.below(if rng.below(2) == 0 { 12 } else { 45 })
-  splits: Splits = match rng.below(5) {
-    0 => :nowhere
-    1 => :anywhere
-    2 => :multiples_of(1 + rng.below(9))
-    else => :at(List.filled_by(rng.below(14), _ => rng.below(size + 1)))
+// Headers, steps and the least fragment can each take most of a frame, and many items are empty.
+pub fn wide_workload(seed: u64) -> Workload {
+  var rng = random.new(seed)
+  capacity = 1 + rng.below(60)
+  format = Format {
+    capacity,
+    header_size: rng.below(1 + capacity / (1 + rng.below(8))),
+    alignment: if rng.below(2) == 0 { 1 } else { 1 + rng.below(16) },
+    min_fragment: if rng.below(5) == 0 { none } else { rng.below(capacity + 2) },
   }
 
+  items = List.filled_by(rng.below(12), _ => {
+    size = if rng.below(6) == 0 { 0 } else { rng.below(capacity * (1 + rng.below(3))) }
+    splits = random_splits(edit rng, size, largest_step: capacity, most_points: 40)
+    Item { size, stream: rng.below(5), splits }
+  })
+
+  Workload { format, items }
+}
+
+fn random_item(edit rng: random.Rng) -> Item {
+  size = rng.below(if rng.below(2) == 0 { 12 } else { 45 })
+  splits = random_splits(edit rng, size, largest_step: 9, most_points: 13)
   Item { size, stream: rng.below(3), splits }
+}
+
+fn random_splits(edit rng: random.Rng, size: Size, largest_step: Int, most_points: Int) -> Splits {
+  match rng.below(5) {
+    0 => :nowhere
+    1 => :anywhere
+    2 => :multiples_of(1 + rng.below(largest_step))
+    else => :at(List.filled_by(rng.below(most_points + 1), _ => rng.below(size + 1)))
+  }
 }
