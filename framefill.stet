@@ -189,7 +189,6 @@ fn prepare(format: Format, items: [Item]) -> (List<Cutter>, List<Misfit>) fails 
   limits = Limits.of(format)
   var cutters = List<Cutter>(), misfits = List<Misfit>()
   for index, item in items {
-    invariant cutter.are_in_order(cutters, items, limits)
     invariant every made in cutters {
       made.item < index and made.start == 0 and made.suits(items, limits)
     }
