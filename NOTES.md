@@ -22,7 +22,7 @@ The spec is a short brief, so these were decided without the owner.
 
 ## Other rules
 - A whole item never counts as a small fragment, however short it is.
-- A small fragment is made only when no longer one would do as well. It's then as long as rule 7 allows, and isn't shortened to fit a gap.
+- A small fragment is cut only when rule 7 leaves no other way on. It's then as long as that rule allows, and isn't shortened to fit a gap.
 - Listed split points may be unsorted or repeated, and may include 0 and the item's size.
 - A format whose header doesn't fit in a frame isn't refused. Every item is reported instead, even an empty one, whose stretch is then 0..0.
 - If several failures apply, the first item with a point past its end is reported before any misfit, and `pack` reports misfits before it finds a plan too large.
