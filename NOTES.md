@@ -1,30 +1,35 @@
 # Notes
 
 ## Open questions
-The spec is a short brief, so these were decided without the owner.
-- **Is the last piece of a frame padded too?** Taken as yes, as in SCTP, since a plan that counts the padding is safe for formats that leave it out. If the capacity isn't a multiple of the alignment, its last few bytes are never used, and an item that needs them is reported. So with a capacity of 1500, a header of 20 and an alignment of 8, a whole item of 1480 bytes is refused.
-- **Is "too small" a ban or a preference?** Taken as a preference. An item that can only be sent with a small fragment is still sent, since it does fit. Only their number is kept down, and not their shortness: if a piece can carry 90 bytes and under 60 is small, 91 bytes go as 90 and 1, not 60 and 31.
-- **Does an item that can never fit hold up its stream?** `pack` fails and plans nothing. `pack_what_fits` leaves the item out and carries on with the rest of its stream. If the caller sends that item later, it has been overtaken. The alternative is to hold back the rest of the stream, and report those items too.
-- **Should a caller be able to limit a plan's size?** There's no limit. One item of 2^33 bytes in frames of 1200 takes 1.7 GB to plan, so an unchecked size can end the caller's program. The alternative is an optional limit on frames, with a failure of its own.
-- **Does the earliest item come before fuller frames?** Taken as yes, so that nothing starves. In frames of 1200 with headers of 16, a splittable 600,000 bytes and another stream's 1000 whole items of 588 take 1507 frames in that order, and 1017 in the other. Now and then, several streams even take a frame more than the same items would in one.
-- **Must every split save a frame?** Taken as no, since that needs a search. A split is only undone if the next fragment's frame has room. In frames of 100 with headers of 10, items of 55, 75, 25 and 40 take three frames either way, but the 75 is split if it may be.
+None.
 
 ## Rules that must always hold
-1. Every byte of my item is sent exactly once, and its fragments come in order.
-2. An item never starts before the earlier items of its stream have finished or been left out.
+These hold for a plan that's packed at once, and for all of a queue's takes together.
+1. Every byte of my item is sent exactly once, and its fragments come in order. Until a queue has handed a byte out, it counts it as waiting.
+2. An item never starts before the earlier items of its stream have finished, or been left out or refused.
 3. No frame overflows, counting headers and padding, and its pieces are aligned and back to back.
 4. My item is only split where I said that it may be.
-5. An item is left out only if it can never fit, and then I'm told.
-6. Every byte of every frame is counted once, as payload, overhead or unused space.
+5. An item is left out only if it can never fit, and then I'm told. A queue also refuses one that has a point past its end, or that it couldn't count.
+6. Every byte of every frame is counted once, as payload, overhead or unused space, apart from those that I said were already used.
 7. My item gets no more small fragments than its split points force on it.
 8. No frame is empty.
 9. No input makes a call panic or run forever, though a large enough plan can fill memory.
+10. No take gives more new frames than I asked for, or touches used bytes. It gives fewer only if nothing is left, or if more would have too many bytes to count.
+11. One stream takes no more frames from a queue than it would at once, if I always top up the last frame and say that I will.
+12. Adding everything to a queue and taking it all in one plain take gives the plan that packing at once does.
+13. A queue's memory follows what's waiting. An ordinary add or take costs no time in proportion to the backlog, or to the bytes that it leaves waiting.
 
 ## Other rules
+- A frame's last piece is padded too. So with a capacity of 1500, a header of 20 and an alignment of 8, a whole item of 1480 bytes is refused.
 - A whole item never counts as a small fragment, however short it is.
-- A small fragment is cut only when rule 7 leaves no other way on. It's then as long as that rule allows, and isn't shortened to fit a gap.
+- A small fragment is cut only when rule 7 leaves no other way on. It's then as long as that rule allows, and isn't shortened to fit a gap. So if a piece can carry 90 bytes and under 60 is small, 91 bytes go as 90 and 1.
+- The earliest item comes before fuller frames, so several streams can take more frames than the same items would in one.
+- A split needn't save a frame. It's only undone if the next fragment's frame has room.
 - Listed split points may be unsorted or repeated, and may include 0 and the item's size.
 - A format whose header doesn't fit in a frame isn't refused. Every item is reported instead, even an empty one, whose stretch is then 0..0.
-- If several failures apply, the first item with a point past its end is reported before any misfit, and `pack` reports misfits before it finds a plan too large.
+- If several failures apply, the first item with a point past its end is reported before any misfit, and a misfit before `:too_large`.
 - A misfit names the first stretch that's too long. A failure's message names the first three misfits, and counts the rest.
 - A `Usage` that a caller builds can't have a negative count, or more overhead than an Int can hold.
+- An empty item waits in a queue like any other, though it adds no waiting bytes.
+- A piece can only name 2^56 items, so once a queue has been offered that many, it refuses the rest as too large.
+- A take that says 0 bytes are used tops up an empty frame, which doesn't count toward its limit.
