@@ -230,7 +230,7 @@ fn plan_frames(
   }
 
   filled = schedule.fill_frames(format, proof_only(items), cutters) else fail :too_large
-  drafts = rejoin.undo_needless_splits(format, items, filled)
+  drafts = rejoin.undo_needless_splits(format, proof_only(items), filled)
   frames = drafts.map(draft => draft.lay_out())
 
   proof outcome.keeps_the_rules(format, items, misfits, drafts, frames)

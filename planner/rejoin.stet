@@ -20,7 +20,7 @@ data Place { draft: Size, part: Size }
 // It goes from the last frame to the first, since each join makes room for a join before it.
 pub fn undo_needless_splits(
   format: Format,
-  items: [Item],
+  items: ProofOnly<[Item]>,
   take drafts: List<Draft>,
 ) -> List<Draft> {
   proved require sequence.keep_the_rules(format, items, drafts) and sequence.follow_on(drafts)
@@ -30,14 +30,15 @@ pub fn undo_needless_splits(
 
   claim sequence.keep_the_rules(format, items, result) and result.size == old drafts.size
 
-  var settled = List<Draft>(), next_fragment = List.filled<Place?>(items.size, none)
+  // For each item that has been split, where its earliest fragment so far is.
+  var settled = List<Draft>(), next_fragment = Map<Size, Place>()
   while drafts.pop() is some(draft) {
     invariant drafts.size + settled.size == old drafts.size
       and identical(drafts, (old drafts)[..drafts.size])
     invariant are_settled(format, items, settled)
     invariant every waiting in drafts { precede_all(items, waiting.parts, settled) }
-    invariant next_fragment.size == items.size and every item, place in next_fragment {
-      if place is some(next) { starts_at(settled, next, item, weight_of(drafts, item)) }
+    invariant every item, next in next_fragment {
+      starts_at(settled, next, item, weight_of(drafts, item))
     }
 
     invariant every item in 0..items.size {
@@ -49,7 +50,7 @@ pub fn undo_needless_splits(
     prove identical(draft, (old drafts)[drafts.size])
     prove every waiting in drafts { comes_before(items, waiting.parts, draft.parts) }
     prove every part in draft.parts { part.start == weight_of(drafts, part.item) }
-    settle(format, proof_only(items), proof_only(drafts), draft, edit settled, edit next_fragment)
+    settle(format, items, proof_only(drafts), draft, edit settled, edit next_fragment)
   }
 
   spec backward = settled
@@ -65,7 +66,7 @@ fn settle(
   earlier: ProofOnly<[Draft]>,
   draft: Draft,
   edit settled: List<Draft>,
-  edit next_fragment: [Place?],
+  edit next_fragment: Map<Size, Place>,
 ) {
   spec limits = limits_of(format)
   proved require sequence.is_sound(format, items, draft)
@@ -76,16 +77,14 @@ fn settle(
     comes_before(items, waiting.parts, draft.parts) and precede_all(items, waiting.parts, settled)
   }
 
-  proved require next_fragment.size == items.size and every item, place in next_fragment {
-    if place is some(next) {
-      starts_at(settled, next, item, weight_of(earlier, item) + weight_in(draft.parts, item))
-    }
+  proved require every item, next in next_fragment {
+    starts_at(settled, next, item, weight_of(earlier, item) + weight_in(draft.parts, item))
   }
 
   claim are_settled(format, items, settled) and settled.size == old settled.size + 1
   claim every waiting in earlier { precede_all(items, waiting.parts, settled) }
-  claim every item, place in next_fragment {
-    if place is some(next) { starts_at(settled, next, item, weight_of(earlier, item)) }
+  claim every item, next in next_fragment {
+    starts_at(settled, next, item, weight_of(earlier, item))
   }
 
   claim every item in 0..items.size {
@@ -108,18 +107,16 @@ fn settle(
     }
 
     invariant every waiting in earlier { precede_all(items, waiting.parts, settled) }
-    invariant every item, place in next_fragment {
-      if place is some(next) {
-        if next.draft == settled.size {
-          next.part < kept.parts.size and kept.parts[next.part].item == item
-        } else {
-          starts_at(
-            settled,
-            next,
-            item,
-            weight_of(earlier, item) + weight_in(draft.parts[at..], item),
-          )
-        }
+    invariant every item, next in next_fragment {
+      if next.draft == settled.size {
+        next.part < kept.parts.size and kept.parts[next.part].item == item
+      } else {
+        starts_at(
+          settled,
+          next,
+          item,
+          weight_of(earlier, item) + weight_in(draft.parts[at..], item),
+        )
       }
     }
 
@@ -139,14 +136,16 @@ fn settle(
           + if item == part.item { max(part.size(), 1) } else { 0 }
     }
 
-    if next_fragment[part.item] is some(next)
+    var place = Place { draft: settled.size, part: kept.parts.size }
+    if next_fragment.swap_remove(part.item) is some(next)
         and try_join(proof_only(format), items, edit settled, next, part) {
-      continue
+      place = next
+    } else {
+      proof leaves_room(format, draft.parts, at)
+      kept.add(part)
     }
 
-    next_fragment[part.item] = Place { draft: settled.size, part: kept.parts.size }
-    proof leaves_room(format, draft.parts, at)
-    kept.add(part)
+    if part.start > 0 { next_fragment[part.item] = place }
   }
 
   prove every done in kept.parts { done.start == weight_of(earlier, done.item) }
