@@ -10,11 +10,15 @@ must not panic
 must terminate
 must be proved
 
+import ./planner/backlog { Backlog }
 import ./planner/cutter { Cutter, Limits, limits_of }
+import ./planner/draft { Draft }
 import ./planner/outcome
 import ./planner/rejoin
 import ./planner/schedule
 import ./rules
+
+part queue
 
 pub type PositiveSize = Size where it >= 1
 
@@ -61,9 +65,13 @@ pub data Item {
   splits: Splits = :nowhere,
 }
 
+fn Item.has_point_past_end(self) -> Bool {
+  @splits is :at(points) and points.any(point => point > @size)
+}
+
 // A whole item or a fragment of one, and its place in a frame.
 pub data Piece {
-  // The item's index in the list that was packed.
+  // The item's index in the list that was packed, or its number in a queue.
   item: Size,
   // The piece carries the item's bytes from start up to end, which isn't included.
   start: Size,
@@ -104,7 +112,7 @@ pub type PackError =
   // The item with this index lists a point beyond its size. Its points were probably measured from
   // somewhere else, so using the others would split it in the wrong places.
   | point_past_end(Size)
-  // The frames have more bytes in all than an Int can count.
+  // The frames have more bytes in all than an Int can count, or a queue's waiting items would.
   | too_large
 
 pub PackError is Shown {
@@ -197,10 +205,7 @@ fn prepare(format: Format, items: [Item]) -> (List<Cutter>, List<Misfit>) fails 
       if limits.admit(items[done]) { cutter.has_one_for(cutters, done) }
     }
 
-    if item.splits is :at(points) and points.any(point => point > item.size) {
-      fail :point_past_end(index)
-    }
-
+    if item.has_point_past_end() { fail :point_past_end(index) }
     cutters.push(Cutter(index, item, limits)) catch misfit { misfits.push(misfit) }
   }
 

@@ -10,8 +10,10 @@ pub type Heads {
   whole: Needs,
   partial: Needs,
   next_in_stream: List<Size?>,
+  last_in_stream: Map<Int, Size>,
   pub readonly streams: ProofOnly<List<Int>>,
-  pub readonly finished: ProofOnly<List<Bool>>,
+  pub readonly finished: List<Bool>,
+  pub readonly unfinished: Size,
 }
 
 // This item isn't finished, and the earlier ones of its stream are.
@@ -72,7 +74,13 @@ spec fn finish_in_order(streams: [Int], finished: [Bool]) -> Bool {
   }
 }
 
-pub fn Heads.new(cutters: [Cutter], items: ProofOnly<[Item]>, limits: Limits) -> Heads {
+// It has room for at least this many items, counting those of the cutters.
+pub fn Heads.new(
+  cutters: [Cutter],
+  slots: Size,
+  items: ProofOnly<[Item]>,
+  limits: Limits,
+) -> Heads {
   proved require every cutter in cutters { cutter.suits(items, limits) }
   claim result.is_sound()
   claim every at, cutter in cutters { result.is_up_to_date(at, cutter, items, limits) }
@@ -80,40 +88,36 @@ pub fn Heads.new(cutters: [Cutter], items: ProofOnly<[Item]>, limits: Limits) ->
   claim every is_finished in result.finished { not is_finished }
 
   var heads = Heads {
-    whole: Needs(cutters.size),
-    partial: Needs(cutters.size),
-    next_in_stream: List.filled<Size?>(cutters.size, none),
-    streams: proof_only(cutters.map(cutter => cutter.stream)),
-    finished: proof_only(cutters.map(_ => false)),
+    whole: Needs(slots),
+    partial: Needs(slots),
+    next_in_stream: [],
+    last_in_stream: Map(),
+    streams: proof_only([]),
+    finished: [],
+    unfinished: 0,
   }
 
-  var latest = Map<Int, Size>()
-  for index, cutter in cutters {
-    invariant heads.streams == cutters.map(each => each.stream)
-      and heads.finished == cutters.map(_ => false)
-    invariant cutters.size <= heads.whole.row().size == heads.partial.row().size
-    invariant are_links(heads.next_in_stream, heads.streams, index)
-    invariant every stream, last in latest { last < index and cutters[last].stream == stream }
-    invariant every done in 0..index {
-      latest.get(cutters[done].stream) is some(last) and done <= last
-    }
-
-    invariant every done in 0..index { heads.is_up_to_date(done, cutters[done], items, limits) }
-    invariant every at in 0..heads.whole.row().size {
-      if at < index and heads.has(at) {
-        heads.whole.row()[at] <= largest_size
-      } else {
-        heads.whole.row()[at] == absent and heads.partial.row()[at] == absent
-      }
-    }
-
-    match latest.put(cutter.stream, index) {
-      some(previous) => heads.next_in_stream[previous] = index
-      none => heads.set_needs(index, cutter, items, limits)
-    }
-  }
-
+  heads.next_in_stream.reserve(cutters.size)
+  for cutter in cutters { heads.push(cutter, items, limits) }
   heads
+}
+
+pub fn Heads.is_full(self) -> Bool { @finished.size == @whole.size() }
+
+// Adds an item after all the others.
+pub fn Heads.push(edit self, cutter: Cutter, items: ProofOnly<[Item]>, limits: Limits) {
+  index = @finished.size
+  var is_next = true
+  if @last_in_stream.put(cutter.stream, index) is some(previous) {
+    @next_in_stream[previous] = index
+    is_next = @finished[previous]
+  }
+
+  if is_next { @set_needs(index, cutter, items, limits) }
+  @next_in_stream.push(none)
+  @streams = proof_only(@streams + [cutter.stream])
+  @finished.push(false)
+  @unfinished += 1
 }
 
 pub fn Heads.earliest(self) -> Size? {
@@ -178,7 +182,8 @@ pub fn Heads.finish(
   if @next_in_stream[index] is some(next) { @set_needs(next, cutters[next], items, limits) }
   @whole.remove(index)
   @partial.remove(index)
-  @finished = proof_only(@finished.with_item_at(index, true))
+  @finished[index] = true
+  @unfinished -= 1
 }
 
 fn Heads.set_needs(

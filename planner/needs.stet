@@ -28,6 +28,12 @@ pub fn Needs.new(count: Size) -> Needs {
   Needs { nodes: List.filled(2 * leaves, absent) }
 }
 
+pub fn Needs.size(self) -> Size {
+  claim result == @row().size
+
+  @nodes.size / 2
+}
+
 pub fn Needs.put(edit self, index: Size, need: Size) {
   proved require index < @row().size
   claim @row() == (old self).row().with_item_at(index, need)

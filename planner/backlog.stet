@@ -1,0 +1,52 @@
+// The items that are waiting in a queue.
+import ../framefill { Format, Item }
+import ./cutter { Cutter, Limits }
+import ./draft { Draft }
+import ./heads { Heads }
+import ./schedule
+
+// The cutters are in the order that their items were added. A finished one keeps its slot until
+// the slots are next rebuilt, so that the others needn't move each time.
+pub type Backlog { cutters: List<Cutter>, heads: Heads }
+
+pub fn Backlog.new(limits: Limits) -> Backlog {
+  Backlog { cutters: [], heads: Heads([], 0, proof_only([]), limits) }
+}
+
+pub fn Backlog.unfinished(self) -> Size { @heads.unfinished }
+
+pub fn Backlog.add(edit self, take added: Cutter, items: ProofOnly<[Item]>, limits: Limits) {
+  if @heads.is_full() { @rebuild(items, limits) }
+  @heads.push(added, items, limits)
+  @cutters.push(added)
+}
+
+// Fills frames until there are this many drafts, or nothing is left.
+pub fn Backlog.fill_frames(
+  edit self,
+  format: Format,
+  items: ProofOnly<[Item]>,
+  earlier: ProofOnly<[Draft]>,
+  edit drafts: List<Draft>,
+  count: Int,
+) {
+  limits = Limits.of(format)
+  while drafts.size < count and @heads.earliest() is some(earliest) {
+    before: ProofOnly<[Draft]> = proof_only(earlier + drafts)
+    drafts.push(
+      schedule.fill_frame(format, items, limits, before, edit @cutters, edit @heads, earliest)
+    )
+  }
+}
+
+// Drops the finished items, and makes room for as many again as are left.
+fn Backlog.rebuild(edit self, items: ProofOnly<[Item]>, limits: Limits) {
+  var kept = List<Cutter>()
+  kept.reserve(@heads.unfinished)
+  for at, each in replace(edit @cutters, []) {
+    if not @heads.finished[at] { kept.push(each) }
+  }
+
+  @heads = Heads(kept, 2 * kept.size + 1, items, limits)
+  @cutters = kept
+}
