@@ -44,6 +44,7 @@ pub fn Queue.take(edit self, most_frames: Size) -> Plan {
   var filled = List<Draft>()
   count = min(most_frames, most_bytes / @format.capacity)
   @backlog.fill_frames(@format, items, proof_only(@drafted), edit filled, count)
+  @backlog.trim(items, Limits.of(@format))
   drafts = rejoin.undo_needless_splits(@format, items, filled)
 
   frames = drafts.map(draft => draft.lay_out())

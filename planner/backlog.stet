@@ -39,11 +39,17 @@ pub fn Backlog.fill_frames(
   }
 }
 
+// Gives memory back once most of the items are finished. Those pay for the time that it takes.
+pub fn Backlog.trim(edit self, items: ProofOnly<[Item]>, limits: Limits) {
+  if 2 * @heads.unfinished < @cutters.size { @rebuild(items, limits) }
+}
+
 // Drops the finished items, and makes room for as many again as are left.
 fn Backlog.rebuild(edit self, items: ProofOnly<[Item]>, limits: Limits) {
   var kept = List<Cutter>()
   kept.reserve(@heads.unfinished)
-  for at, each in replace(edit @cutters, []) {
+  cutters = replace(edit @cutters, [])
+  for at, each in take cutters {
     if not @heads.finished[at] { kept.push(each) }
   }
 

@@ -171,5 +171,8 @@ pub fn Cutter.cut(edit self, items: ProofOnly<[Item]>, limits: Limits, room: Siz
 
   part = Part { item: @item, start: @start, end: @start + length }
   @start = part.end
+
+  // A queue may keep a finished cutter for a while, and its list of points could be long.
+  if @start == @size { @points = :grid(1) }
   part
 }

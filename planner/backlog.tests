@@ -1,0 +1,33 @@
+const format = Format { capacity: 100, header_size: 10 }
+
+fn Backlog.add_item(edit self, number: Size, item: Item) {
+  limits = Limits.of(format)
+  @add(Cutter(number, item, limits), proof_only([]), limits)
+}
+
+fn Backlog.send_frame(edit self) {
+  var drafts = List<Draft>()
+  @fill_frames(format, proof_only([]), proof_only([]), edit drafts, 1)
+  @trim(proof_only([]), Limits.of(format))
+}
+
+test "it lets go of the items that pass an old one by" {
+  var backlog = Backlog(Limits.of(format))
+
+  // Each frame gets one of its blocks, and has room for a short item too.
+  backlog.add_item(0, Item { size: 1 << 40, splits: :multiples_of(60) })
+  for number in 1..1000 {
+    backlog.add_item(number, Item { size: 20, stream: number })
+    backlog.send_frame()
+    expect backlog.unfinished() == 1 and backlog.cutters.size <= 2
+  }
+}
+
+test "it shrinks as a burst is sent" {
+  var backlog = Backlog(Limits.of(format))
+  for number in 0..1000 { backlog.add_item(number, Item { size: 90, stream: number }) }
+  for left in reverse 0..1000 {
+    backlog.send_frame()
+    expect backlog.unfinished() == left and backlog.cutters.size <= 2 * left
+  }
+}

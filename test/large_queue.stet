@@ -1,0 +1,56 @@
+// Runs queues with large backlogs, each shaped so that a slip in one part would make every call
+// take time in proportion to what's waiting.
+import framefill { Format, Item, Queue }
+
+const count = 1_000_000
+const format = Format { capacity: 100, header_size: 10 }
+
+// Checks that the next frame is just this item.
+fn take_item(edit queue: Queue, number: Int) {
+  [piece] = queue.take(1).pieces() else panic("a take should give one piece")
+  if piece.item != number { panic("item {piece.item} came in place of {number}") }
+}
+
+fn drain(streams: Int) {
+  var queue = Queue(format)
+  for number in 0..count { queue.add(Item { size: 90, stream: number % streams }) }
+  for number in 0..count { take_item(edit queue, number) }
+  if queue.waiting_items() > 0 { panic("items were left") }
+}
+
+fn keep_steady(backlog: Int) {
+  var queue = Queue(format)
+  for number in 0..backlog + count {
+    queue.add(Item { size: 90, stream: number })
+    if number >= backlog { take_item(edit queue, number - backlog) }
+  }
+}
+
+// Every frame starts with the large item, and has room for a short one too.
+fn pass_by(large: Item) {
+  var queue = Queue(format)
+  queue.add(large)
+  for number in 1..count {
+    queue.add(Item { size: 20, stream: number })
+    if queue.take(1).pieces().size != 2 { panic("a short item was held up") }
+  }
+}
+
+fn time(name: Str, run: fn() fails framefill.PackError) {
+  start = Clock.monotonic()
+  run()
+  Console.print("{name}: {(Clock.monotonic() - start).ms()} ms")
+}
+
+fn main() {
+  time("1000 streams", () => drain(1000))
+  time("a million streams", () => drain(count))
+  time("no backlog", () => keep_steady(0))
+
+  // With one short of a power of two waiting, the slots would be full after every add.
+  time("a steady backlog", () => keep_steady((1 << 19) - 1))
+  time("one enormous item", () => pass_by(Item { size: 1 << 50, splits: :multiples_of(60) }))
+
+  points: List<Size> = List.filled_by(count, at => 60 * at)
+  time("many points", () => pass_by(Item { size: 60 * count, splits: :at(points) }))
+}
