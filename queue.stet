@@ -12,6 +12,21 @@ pub type Queue {
   drafted: ProofOnly<List<Draft>> = proof_only([]),
 }
 
+// The frames of one take.
+pub data Batch {
+  plan: Plan,
+  // The plan's first frame is the partly filled one, and not a new one. It has just the pieces that
+  // were added, and its counts leave out the used bytes.
+  is_topped_up: Bool,
+}
+
+// A take said that more bytes are used than a frame has.
+pub data Overfull { used: Size, capacity: Size }
+
+pub Overfull is Shown {
+  fn text(self) -> Text { "{@used} bytes can't be used in a frame of {@capacity}" }
+}
+
 pub fn Queue.new(format: Format) -> Queue { Queue { format, backlog: Backlog(Limits.of(format)) } }
 
 // How many items are unfinished, including any that have been sent in part.
@@ -38,18 +53,31 @@ pub fn Queue.add(edit self, item: Item) -> ignorable Size fails PackError {
   number
 }
 
-// Fills up to this many frames from all that's waiting. The rest waits, even part of an item.
-pub fn Queue.take(edit self, most_frames: Size) -> Plan {
+// Fills up to this many new frames from all that's waiting. The rest waits, even part of an item.
+//
+// If you have a partly filled frame, give the bytes that are `used` in it, and it's filled first.
+// If you `will_top_up` the last frame later, no split is undone, since that would use up its room.
+pub fn Queue.take(
+  edit self,
+  most_frames: Size,
+  used: Size? = none,
+  will_top_up: Bool = false,
+) -> Batch fails Overfull {
+  capacity = @format.capacity
+  if used is some(bytes) and bytes > capacity { fail Overfull { used: bytes, capacity } }
+
+  // Past the last aligned offset, not even an empty piece has a place.
+  open = if used is some(bytes) and bytes <= @format.usable_size() { used } else { none }
   items: ProofOnly<[Item]> = proof_only(@offered)
-  var filled = List<Draft>()
-  count = min(most_frames, most_bytes / @format.capacity)
-  @backlog.fill_frames(@format, items, proof_only(@drafted), edit filled, count)
+  var drafts = @backlog.take(@format, items, proof_only(@drafted), most_frames, open, will_top_up)
   @backlog.trim(items, Limits.of(@format))
-  drafts = rejoin.undo_needless_splits(@format, items, filled)
+
+  is_topped_up = open is not none and not drafts[0].parts.is_empty()
+  if open is not none and not is_topped_up { drafts.remove(0) }
 
   frames = drafts.map(draft => draft.lay_out())
   usage = total_usage(proof_only(@format), frames)
   @bytes_left -= usage.payload
   @drafted = proof_only(@drafted + drafts)
-  Plan { frames, usage }
+  Batch { plan: Plan { frames, usage }, is_topped_up }
 }

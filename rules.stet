@@ -11,6 +11,11 @@ pub spec fn padded_size(format: Format, payload: Int) -> Int {
   format.header_size + payload + padding_after(format, payload)
 }
 
+// The first aligned offset at or after the bytes that are already used in a frame.
+pub spec fn first_offset(format: Format, used: Int) -> Int {
+  used + (-used).floor_mod(format.alignment)
+}
+
 // Each piece is aligned, and with its header and padding it ends within the limit, and before any
 // later piece starts.
 pub spec fn pieces_fit(format: Format, pieces: [Piece], limit: Int) -> Bool {

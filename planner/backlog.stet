@@ -3,6 +3,7 @@ import ../framefill { Format, Item }
 import ./cutter { Cutter, Limits }
 import ./draft { Draft }
 import ./heads { Heads }
+import ./rejoin
 import ./schedule
 
 // The cutters are in the order that their items were added. A finished one keeps its slot until
@@ -21,8 +22,33 @@ pub fn Backlog.add(edit self, take added: Cutter, items: ProofOnly<[Item]>, limi
   @cutters.push(added)
 }
 
-// Fills frames until there are this many drafts, or nothing is left.
-pub fn Backlog.fill_frames(
+// Fills the frames of one take. If some bytes are used, the first draft tops up their frame, and
+// may be empty.
+pub fn Backlog.take(
+  edit self,
+  format: Format,
+  items: ProofOnly<[Item]>,
+  earlier: ProofOnly<[Draft]>,
+  most_frames: Size,
+  used: Size?,
+  will_top_up: Bool,
+) -> List<Draft> {
+  var drafts = List<Draft>(), countable = Int.max_value()
+  if used is some(bytes) {
+    limits = Limits.of(format)
+    drafts.push(
+      schedule.fill_frame(format, items, limits, earlier, edit @cutters, edit @heads, bytes)
+    )
+    if not drafts[0].parts.is_empty() { countable -= format.capacity - bytes }
+  }
+
+  count = drafts.size + min(most_frames, countable / format.capacity)
+  @fill_frames(format, items, earlier, edit drafts, count)
+  if will_top_up { drafts } else { rejoin.undo_needless_splits(format, items, drafts) }
+}
+
+// Fills new frames until there are this many drafts, or nothing is left.
+fn Backlog.fill_frames(
   edit self,
   format: Format,
   items: ProofOnly<[Item]>,
@@ -31,11 +57,9 @@ pub fn Backlog.fill_frames(
   count: Int,
 ) {
   limits = Limits.of(format)
-  while drafts.size < count and @heads.earliest() is some(earliest) {
+  while drafts.size < count and @heads.unfinished > 0 {
     before: ProofOnly<[Draft]> = proof_only(earlier + drafts)
-    drafts.push(
-      schedule.fill_frame(format, items, limits, before, edit @cutters, edit @heads, earliest)
-    )
+    drafts.push(schedule.fill_frame(format, items, limits, before, edit @cutters, edit @heads))
   }
 }
 

@@ -6,8 +6,7 @@ fn Backlog.add_item(edit self, number: Size, item: Item) {
 }
 
 fn Backlog.send_frame(edit self) {
-  var drafts = List<Draft>()
-  @fill_frames(format, proof_only([]), proof_only([]), edit drafts, 1)
+  _ = @take(format, proof_only([]), proof_only([]), 1, none, false)
   @trim(proof_only([]), Limits.of(format))
 }
 

@@ -11,13 +11,21 @@ pub spec fn space_for(format: Format, parts: [Part]) -> Int {
   parts.sum(part => rules.padded_size(format, part.end - part.start))
 }
 
-pub type Draft { pub readonly format: Format, pub readonly parts: List<Part>, free: Size }
+pub type Draft {
+  pub readonly format: Format,
+  // The bytes at the frame's start that were filled before this draft.
+  pub readonly used: Size,
+  pub readonly parts: List<Part>,
+  free: Size,
+}
   claim @free % @format.alignment == 0
-  claim space_for(@format, @parts) + @free
+  claim rules.first_offset(@format, @used) + space_for(@format, @parts) + @free
     == @format.capacity - @format.capacity % @format.alignment
 
-pub fn Draft.new(format: Format) -> Draft {
-  Draft { format, parts: [], free: format.usable_size() }
+pub fn Draft.new(format: Format, used: Size = 0) -> Draft {
+  proved require used <= format.capacity - format.capacity % format.alignment
+
+  Draft { format, used, parts: [], free: format.usable_size() - used.round_up(format.alignment) }
 }
 
 // The most payload that one more piece could carry. It's negative if not even a header fits.
@@ -67,7 +75,7 @@ pub fn Draft.lay_out(self) -> Frame {
   claim rules.is_accounted_for(@format, result)
   claim carry_the_same(result.pieces, @parts)
 
-  var pieces = List<Piece>(), offset = 0, payload = 0
+  var pieces = List<Piece>(), offset: Int = @used.round_up(@format.alignment), payload = 0
   pieces.reserve(@parts.size)
   for at, part in @parts {
     invariant offset % @format.alignment == 0
@@ -80,6 +88,6 @@ pub fn Draft.lay_out(self) -> Frame {
   }
 
   headers = pieces.size * @format.header_size
-  padding = offset - headers - payload
+  padding = offset - @used - headers - payload
   Frame { pieces, usage: Usage { payload, headers, padding, unused: @format.capacity - offset } }
 }

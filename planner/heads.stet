@@ -120,7 +120,7 @@ pub fn Heads.push(edit self, cutter: Cutter, items: ProofOnly<[Item]>, limits: L
   @unfinished += 1
 }
 
-pub fn Heads.earliest(self) -> Size? {
+fn Heads.earliest(self) -> Size? {
   proved require @is_sound()
   claim if result is some(index) {
     @has(index)
@@ -129,6 +129,13 @@ pub fn Heads.earliest(self) -> Size? {
   }
 
   @whole.first_within(largest_size)
+}
+
+// The item that starts a frame. In a new frame that's always the earliest, but a partly filled one
+// may have too little room for it.
+pub fn Heads.first_for(self, room: Int) -> Size? {
+  index = try @earliest()
+  if min(@whole.get(index), @partial.get(index)) <= room { index } else { @best_for(room) }
 }
 
 // Finishing an item costs no extra header, so that comes before splitting one.

@@ -34,6 +34,13 @@ pub fn Needs.size(self) -> Size {
   @nodes.size / 2
 }
 
+pub fn Needs.get(self, index: Size) -> Int {
+  proved require index < @row().size
+  claim result == @row()[index]
+
+  @nodes[@nodes.size / 2 + index]
+}
+
 pub fn Needs.put(edit self, index: Size, need: Size) {
   proved require index < @row().size
   claim @row() == (old self).row().with_item_at(index, need)

@@ -4,8 +4,8 @@
 // frame with the next fragment ends up with room for both, they're joined there, which saves a
 // header. The item still finishes in the same frame, so no stream's order changes.
 //
-// No frame is left empty. Its first piece was the longest that a frame could hold, so it can't be
-// joined to anything.
+// No new frame is left empty. Its first piece was the longest that a frame could hold, so it can't
+// be joined to anything. A frame that was topped up may lose all of its pieces.
 import ../framefill { Format, Item }
 import ../rules
 import ./cuts
@@ -91,7 +91,7 @@ fn settle(
     weight_of(settled, item) == weight_of(old settled, item) + weight_in(draft.parts, item)
   }
 
-  var kept = Draft(format)
+  var kept = Draft(format, draft.used)
   for at, part in draft.parts {
     invariant kept.format == format and sequence.suit_a_frame(items, limits, kept.parts)
     invariant at == 0 or kept.parts.size > 0

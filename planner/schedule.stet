@@ -38,7 +38,7 @@ pub fn fill_frames(
   limits = Limits.of(format)
   most_countable = Int.max_value() / format.capacity
   var drafts = List<Draft>(), heads = Heads(cutters, cutters.size, items, limits)
-  while heads.earliest() is some(earliest) {
+  while heads.unfinished > 0 {
     invariant agree(cutters, heads, items, limits) and same_items(old cutters, cutters)
     invariant every draft in drafts {
       sequence.is_sound(format, items, draft)
@@ -58,9 +58,7 @@ pub fn fill_frames(
     decreases most_countable - drafts.size
 
     spec before = drafts
-    drafts.push(
-      fill_frame(format, items, limits, proof_only(drafts), edit cutters, edit heads, earliest)
-    )
+    drafts.push(fill_frame(format, items, limits, proof_only(drafts), edit cutters, edit heads))
     proof work.closing_keeps_it(items, limits, before, drafts[before.size])
     proof work.bounds_the_frames(format, items, drafts.size)
     if drafts.size > most_countable { return none }
@@ -76,11 +74,9 @@ pub fn fill_frame(
   earlier: ProofOnly<[Draft]>,
   edit cutters: [Cutter],
   edit heads: Heads,
-  earliest: Size,
+  used: Size = 0,
 ) -> Draft {
-  proved require limits == limits_of(format)
-    and agree(cutters, heads, items, limits)
-    and heads.has(earliest)
+  proved require limits == limits_of(format) and agree(cutters, heads, items, limits)
   proved require every draft in earlier { precede_the_rest(draft.parts, cutters, heads, items) }
   proved require every at, cutter in cutters {
     weight_of(earlier, cutter.item) == progress(cutters, heads, items, at)
@@ -100,7 +96,7 @@ pub fn fill_frame(
       == progress(cutters, heads, items, at)
   }
 
-  var draft = Draft(format), next: Size? = earliest
+  var draft = Draft(format, used), next = heads.first_for(draft.room())
   while next is some(index) {
     invariant agree(cutters, heads, items, limits) and same_items(old cutters, cutters)
     invariant draft.format == format and sequence.suit_a_frame(items, limits, draft.parts)

@@ -7,7 +7,7 @@ const format = Format { capacity: 100, header_size: 10 }
 
 // Checks that the next frame is just this item.
 fn take_item(edit queue: Queue, number: Int) {
-  [piece] = queue.take(1).pieces() else panic("a take should give one piece")
+  [piece] = queue.take(1).plan.pieces() else panic("a take should give one piece")
   if piece.item != number { panic("item {piece.item} came in place of {number}") }
 }
 
@@ -32,11 +32,11 @@ fn pass_by(large: Item) {
   queue.add(large)
   for number in 1..count {
     queue.add(Item { size: 20, stream: number })
-    if queue.take(1).pieces().size != 2 { panic("a short item was held up") }
+    if queue.take(1).plan.pieces().size != 2 { panic("a short item was held up") }
   }
 }
 
-fn time(name: Str, run: fn() fails framefill.PackError) {
+fn time<E>(name: Str, run: fn() fails E) {
   start = Clock.monotonic()
   run()
   Console.print("{name}: {(Clock.monotonic() - start).ms()} ms")

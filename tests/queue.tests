@@ -1,30 +1,28 @@
 import framefill { Format, Item, Misfit, Queue, pack_what_fits }
-import ./helpers { sketch }
+import ./helpers { sketch, waiting }
 import ./workloads { workload }
 
 const format = Format { capacity: 100, header_size: 10 }
 const all = Size.largest()
 
-fn waiting(queue: Queue) -> (Int, Int) { (queue.waiting_items(), queue.waiting_bytes()) }
-
 test "items that arrive later share frames with the rest of an earlier one" {
   var queue = Queue(format)
   expect queue.add(Item { size: 250, stream: 1, splits: :anywhere }) == 0
-  expect sketch(queue.take(1)) == "0:0..90" and waiting(queue) == (1, 160)
+  expect sketch(queue.take(1).plan) == "0:0..90" and waiting(queue) == (1, 160)
 
   expect queue.add(Item { size: 20, stream: 1 }) == 1
   expect queue.add(Item { size: 5, stream: 2 }) == 2
-  plan = queue.take(5)
+  plan = queue.take(5).plan
   expect sketch(plan) == "0:90..180 | 0:180..250 2:0..5 | 1:0..20"
   expect plan.pieces().map(piece => piece.offset) == [0, 0, 80, 0]
-  expect waiting(queue) == (0, 0) and queue.take(5).frames.is_empty()
+  expect waiting(queue) == (0, 0) and queue.take(5).plan.frames.is_empty()
 }
 
 test "a cut looks ahead to later takes, so that no fragment is small" {
   var queue = Queue(format)
   queue.add(Item { size: 185, splits: :anywhere })
   for expected in ["0:0..90", "0:90..175", "0:175..185"] {
-    expect sketch(queue.take(1)) == expected
+    expect sketch(queue.take(1).plan) == expected
   }
 }
 
@@ -34,7 +32,7 @@ test "a refused item uses up a number, and doesn't hold up its stream" {
     and misfit == Misfit { item: 0, start: 0, end: 91 }
   expect queue.add(Item { size: 40, splits: :at([41]) }) fails :point_past_end(1)
   expect queue.add(Item { size: 40 }) == 2
-  expect waiting(queue) == (1, 40) and sketch(queue.take(1)) == "2:0..40"
+  expect waiting(queue) == (1, 40) and sketch(queue.take(1).plan) == "2:0..40"
 }
 
 test "a point past the end is reported before a misfit" {
@@ -45,22 +43,23 @@ test "a point past the end is reported before a misfit" {
 test "an empty item waits, though it has no bytes" {
   var queue = Queue(format)
   queue.add(Item { size: 0 })
-  expect queue.take(0).frames.is_empty() and waiting(queue) == (1, 0)
-  expect sketch(queue.take(1)) == "0:0..0" and waiting(queue) == (0, 0)
+  expect queue.take(0).plan.frames.is_empty() and waiting(queue) == (1, 0)
+  expect sketch(queue.take(1).plan) == "0:0..0" and waiting(queue) == (0, 0)
 }
 
 test "a split is only undone if both fragments are in the same take" {
   var queue = Queue(format)
   for _ in 0..2 { queue.add(Item { size: 50, splits: :anywhere }) }
   var other = copy queue
-  expect sketch(other.take(2)) == "0:0..50 | 1:0..50"
-  expect sketch(queue.take(1)) == "0:0..50 1:0..30" and sketch(queue.take(1)) == "1:30..50"
+  expect sketch(other.take(2).plan) == "0:0..50 | 1:0..50"
+  expect sketch(queue.take(1).plan) == "0:0..50 1:0..30"
+    and sketch(queue.take(1).plan) == "1:30..50"
 }
 
 test "a take from an enormous item plans only the frames that it returns" {
   var queue = Queue(format)
   queue.add(Item { size: 1 << 40, splits: :anywhere })
-  expect sketch(queue.take(3)) == "0:0..90 | 0:90..180 | 0:180..270"
+  expect sketch(queue.take(3).plan) == "0:0..90 | 0:90..180 | 0:180..270"
   expect waiting(queue) == (1, (1 << 40) - 270)
 }
 
@@ -73,14 +72,14 @@ test "an item is refused if the waiting bytes couldn't be counted, until a take 
   expect queue.add(Item { size: 1 }) fails :too_large
   expect queue.add(Item { size: 0 }) == 131 and waiting(queue) == (129, Int.max_value())
 
-  expect sketch(queue.take(1)) == "0:0..90"
+  expect sketch(queue.take(1).plan) == "0:0..90"
   expect queue.add(Item { size: 90 }) == 132
 }
 
 test "a take stops short if more frames would have too many bytes to count" {
   var queue = Queue(Format { capacity: Size.largest(), header_size: Size.largest() - 1 })
   queue.add(Item { size: 200, splits: :anywhere })
-  expect queue.take(all).frames.size == 127 and queue.take(all).frames.size == 73
+  expect queue.take(all).plan.frames.size == 127 and queue.take(all).plan.frames.size == 73
 }
 
 test "adding everything and taking it all gives the plan that packing at once does" {
@@ -91,6 +90,6 @@ test "adding everything and taking it all gives the plan that packing at once do
       _ = queue.add(item) catch :never_fit(refused) { misfits.extend(refused) }
     }
 
-    expect (queue.take(all), misfits) == pack_what_fits(work.format, work.items)
+    expect (queue.take(all).plan, misfits) == pack_what_fits(work.format, work.items)
   }
 }
