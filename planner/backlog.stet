@@ -33,18 +33,35 @@ pub fn Backlog.take(
   used: Size?,
   will_top_up: Bool,
 ) -> List<Draft> {
-  var drafts = List<Draft>(), countable = Int.max_value()
+  wanted = min(most_frames, Int.max_value() / format.capacity)
+  var drafts = List<Draft>(), allowed = wanted
   if used is some(bytes) {
     limits = Limits.of(format)
     drafts.push(
       schedule.fill_frame(format, items, limits, earlier, edit @cutters, edit @heads, bytes)
     )
-    if not drafts[0].parts.is_empty() { countable -= format.capacity - bytes }
+    if not drafts[0].parts.is_empty() {
+      allowed = min(wanted, (Int.max_value() - (format.capacity - bytes)) / format.capacity)
+    }
   }
 
-  count = drafts.size + min(most_frames, countable / format.capacity)
+  count = drafts.size + allowed
   @fill_frames(format, items, earlier, edit drafts, count)
-  if will_top_up { drafts } else { rejoin.undo_needless_splits(format, items, drafts) }
+  if will_top_up { return drafts }
+
+  // The topped-up frame's bytes can cost a new frame, but not if undoing splits then empties it.
+  // Only a take of about 2^63 bytes gets here, so it can afford to try that on a copy.
+  if allowed < wanted and drafts.size == count {
+    var trial = copy self, longer = copy drafts
+    trial.fill_frames(format, items, earlier, edit longer, count + 1)
+    joined = rejoin.undo_needless_splits(format, items, longer)
+    if joined[0].parts.is_empty() {
+      self = trial
+      return joined
+    }
+  }
+
+  rejoin.undo_needless_splits(format, items, drafts)
 }
 
 // Fills new frames until there are this many drafts, or nothing is left.

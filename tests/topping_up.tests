@@ -101,3 +101,9 @@ test "a partly filled frame's bytes are only counted if it gets a piece" {
   var topped = queue_of(vast, [Item { size: 1 }] + List.filled(338, filling))
   expect topped.take(all, used: 1).plan.frames.size == 337 and topped.waiting_items() == 2
 }
+
+test "nor are they counted if undoing a split takes its piece away" {
+  var queue = queue_of(vast, [Item { size: 3, splits: :anywhere }] + List.filled(338, filling))
+  batch = queue.take(each(337, 338, all), used: 2)
+  expect not batch.is_topped_up and batch.plan.frames.size == 337 and waiting(queue) == (2, 8)
+}
