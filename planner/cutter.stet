@@ -51,6 +51,32 @@ pub proof fn limits_match(format: Format, item: Item) {
 
 type Points = grid(PositiveSize) | listed(List<Stop>)
 
+// They're the points of this item, which has a piece left to cut from a permitted point.
+spec fn Points.suit(self, item: Item, limits: Limits, start: Int) -> Bool {
+  0 <= start < max(item.size, 1) and rules.is_boundary(item, start) and match self {
+    :grid(step) => min(step, item.size) <= limits.max_payload
+      and (item.size == 0 or grid.is_on_grid(item, step, start))
+    :listed(listed) => stops.describe(listed, item, limits)
+  }
+}
+
+// The length of the shortest piece that's allowed from start.
+fn Points.shortest_piece(
+  self,
+  item: ProofOnly<Item>,
+  limits: Limits,
+  start: Size,
+  rest: Size,
+) -> Size {
+  proved require @suit(item, limits, start) and rest == item.size - start
+  claim if rest == 0 { result == 0 } else { cuts.is_shortest_cut(item, limits, start, result) }
+
+  match self {
+    :grid(step) => grid.shortest_piece(step, item, limits, rest)
+    :listed(listed) => stops.shortest_piece(listed, item, limits, start)
+  }
+}
+
 // The bytes before start have been cut off.
 pub type Cutter {
   pub readonly item: Size,
@@ -58,6 +84,9 @@ pub type Cutter {
   size: Size,
   pub readonly start: Size,
   points: Points,
+  // The least room in which `cut` succeeds. It's kept, since finding it can take a scan of many
+  // points, and a queue asks again whenever it rebuilds its slots.
+  pub readonly least_room: Size,
 }
   claim @start <= @size
 
@@ -67,13 +96,9 @@ pub spec fn Cutter.suits(self, items: [Item], limits: Limits) -> Bool {
   @item < items.size
     and @size == items[@item].size
     and @stream == items[@item].stream
-    and @start < max(@size, 1)
-    and rules.is_boundary(items[@item], @start)
-    and match @points {
-      :grid(step) => min(step, @size) <= limits.max_payload
-        and (@size == 0 or grid.is_on_grid(items[@item], step, @start))
-      :listed(listed) => stops.describe(listed, items[@item], limits)
-    }
+    and @points.suit(items[@item], limits, @start)
+    and @accepts(items, limits, @least_room)
+    and @least_room <= limits.max_payload
 }
 
 // They're for items that can fit, in the order that those were given.
@@ -126,7 +151,8 @@ pub fn Cutter.new(index: Size, item: Item, limits: Limits) -> Cutter fails Misfi
     }
   }
 
-  Cutter { item: index, stream: item.stream, size: item.size, start: 0, points }
+  least_room = points.shortest_piece(proof_only(item), limits, 0, item.size)
+  Cutter { item: index, stream: item.stream, size: item.size, start: 0, points, least_room }
 }
 
 pub fn Cutter.rest(self) -> Size { @size - @start }
@@ -137,17 +163,6 @@ pub spec fn Cutter.accepts(self, items: [Item], limits: Limits, room: Int) -> Bo
     and (@size - @start <= room or any end in @start + 1..=@start + room {
       cuts.is_allowed(items[@item], limits, @start, end)
     })
-}
-
-// The least room in which `cut` succeeds.
-pub fn Cutter.least_room(self, items: ProofOnly<[Item]>, limits: Limits) -> Size {
-  proved require @suits(items, limits)
-  claim @accepts(items, limits, result) and result <= limits.max_payload
-
-  match @points {
-    :grid(step) => grid.shortest_piece(step, proof_only(items[@item]), limits, @rest())
-    :listed(listed) => stops.shortest_piece(listed, proof_only(items[@item]), limits, @start)
-  }
 }
 
 // Cuts off the longest piece that's allowed and fits the room, which is all the rest if that fits.
@@ -171,8 +186,12 @@ pub fn Cutter.cut(edit self, items: ProofOnly<[Item]>, limits: Limits, room: Siz
 
   part = Part { item: @item, start: @start, end: @start + length }
   @start = part.end
+  if @start < @size {
+    @least_room = @points.shortest_piece(proof_only(items[@item]), limits, @start, @rest())
+  } else {
+    // A queue may keep a finished cutter for a while, and its list of points could be long.
+    @points = :grid(1)
+  }
 
-  // A queue may keep a finished cutter for a while, and its list of points could be long.
-  if @start == @size { @points = :grid(1) }
   part
 }

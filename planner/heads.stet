@@ -113,7 +113,7 @@ pub fn Heads.push(edit self, cutter: Cutter, items: ProofOnly<[Item]>, limits: L
     is_next = @finished[previous]
   }
 
-  if is_next { @set_needs(index, cutter, items, limits) }
+  if is_next { @set_needs(index, cutter) }
   @next_in_stream.push(none)
   @streams = proof_only(@streams + [cutter.stream])
   @finished.push(false)
@@ -166,7 +166,7 @@ pub fn Heads.update(
   claim @is_sound() and @streams == old @streams and @finished == old @finished
   claim every at, cutter in cutters { @is_up_to_date(at, cutter, items, limits) }
 
-  @set_needs(index, cutters[index], items, limits)
+  @set_needs(index, cutters[index])
 }
 
 pub fn Heads.finish(
@@ -186,23 +186,16 @@ pub fn Heads.finish(
   claim every at, cutter in cutters { @is_up_to_date(at, cutter, items, limits) }
 
   // With the next item in first, the trees usually change only near their leaves.
-  if @next_in_stream[index] is some(next) { @set_needs(next, cutters[next], items, limits) }
+  if @next_in_stream[index] is some(next) { @set_needs(next, cutters[next]) }
   @whole.remove(index)
   @partial.remove(index)
   @finished[index] = true
   @unfinished -= 1
 }
 
-fn Heads.set_needs(
-  edit self,
-  index: Size,
-  cutter: Cutter,
-  items: ProofOnly<[Item]>,
-  limits: Limits,
-) {
-  proved require cutter.suits(items, limits)
+fn Heads.set_needs(edit self, index: Size, cutter: Cutter) {
   proved require index < @whole.row().size and index < @partial.row().size
 
   @whole.put(index, cutter.rest())
-  @partial.put(index, cutter.least_room(items, limits))
+  @partial.put(index, cutter.least_room)
 }

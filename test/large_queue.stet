@@ -36,6 +36,16 @@ fn pass_by(large: Item) {
   }
 }
 
+// The large item's next piece spans a million points, and never fits the gaps that are offered.
+fn top_up_past_stuck_item() {
+  var queue = Queue(Format { capacity: 2 * count, header_size: 10, min_fragment: count })
+  queue.add(Item { size: 3 * count, splits: :at(List.filled_by(3 * count, at => at)) })
+  for number in 1..count {
+    queue.add(Item { size: 20, stream: number })
+    if not queue.take(0, used: 2 * count - 50).is_topped_up { panic("a short item was held up") }
+  }
+}
+
 fn time<E>(name: Str, run: fn() fails E) {
   start = Clock.monotonic()
   run()
@@ -53,4 +63,5 @@ fn main() {
 
   points: List<Size> = List.filled_by(count, at => 60 * at)
   time("many points", () => pass_by(Item { size: 60 * count, splits: :at(points) }))
+  time("a stuck item", () => top_up_past_stuck_item())
 }
