@@ -79,19 +79,32 @@ pub fn allowed_ends(format: Format, item: Item, start: Int) -> List<Int> {
   if useful.is_empty() { best.last_items(1) } else { useful }
 }
 
-fn fits(format: Format, frame: [Span], span: Span) -> Bool {
-  used = frame.sum(other => padded_size(format, other.end - other.start))
-  used + padded_size(format, span.end - span.start) <= format.capacity
+// A frame whose first bytes may have been used by an earlier take.
+pub data Sheet { used: Int = 0, is_topped_up: Bool = false, spans: List<Span> = [] }
+
+pub fn first_offset(format: Format, used: Int) -> Int {
+  var offset = used
+  while offset % format.alignment != 0 { offset += 1 }
+  offset
 }
 
-fn longest_fitting(format: Format, items: [Item], frame: [Span], rest: Span) -> Span? {
+fn fits(format: Format, frame: Sheet, span: Span) -> Bool {
+  filled = frame.spans.sum(other => padded_size(format, other.end - other.start))
+  first_offset(format, frame.used) + filled + padded_size(format, span.end - span.start)
+    <= format.capacity
+}
+
+fn longest_fitting(format: Format, items: [Item], frame: Sheet, rest: Span) -> Span? {
   allowed_ends(format, items[rest.item], rest.start)
     .map(end => Span { ..rest, end })
     .last_where(span => fits(format, frame, span))
 }
 
-fn next_span(format: Format, items: [Item], frame: [Span], waiting: [Span]) -> Span? {
-  if frame.is_empty() { return longest_fitting(format, items, frame, waiting[0]) }
+fn next_span(format: Format, items: [Item], frame: Sheet, waiting: [Span]) -> Span? {
+  earliest = try waiting.first()
+  if frame.spans.is_empty() and longest_fitting(format, items, frame, earliest) is some(span) {
+    return span
+  }
 
   heads = waiting.filter(rest => {
     stream = items[rest.item].stream
@@ -103,42 +116,68 @@ fn next_span(format: Format, items: [Item], frame: [Span], waiting: [Span]) -> S
 }
 
 // Joins a fragment to its item's next one if that one's frame has room, and says whether it did.
-fn join_forward(format: Format, edit frames: [List<Span>], from: Int, span: Span) -> Bool {
+fn join_forward(format: Format, edit frames: [Sheet], from: Int, span: Span) -> Bool {
   for edit frame in frames[from + 1..] {
-    at = frame.find_where(next => next.item == span.item) else continue
-    joined = Span { ..span, end: frame[at].end }
-    if not fits(format, frame.filter(other => other.item != span.item), joined) { return false }
-    frame[at] = joined
+    at = frame.spans.find_where(next => next.item == span.item) else continue
+    joined = Span { ..span, end: frame.spans[at].end }
+    others = Sheet { ..frame, spans: frame.spans.filter(other => other.item != span.item) }
+    if not fits(format, others, joined) { return false }
+    frame.spans[at] = joined
     return true
   }
 
   false
 }
 
+fn fill(format: Format, items: [Item], edit waiting: List<Span>, take frame: Sheet) -> Sheet {
+  while next_span(format, items, frame, waiting) is some(span) {
+    frame.spans.push(span)
+    waiting.retain(rest => rest != span)
+    for edit rest in waiting {
+      if rest.item == span.item { rest.start = span.end }
+    }
+  }
+
+  frame
+}
+
+// One take from a queue, in which the rest of each unfinished item is waiting.
+pub fn take_frames(
+  format: Format,
+  items: [Item],
+  edit waiting: List<Span>,
+  most: Int,
+  used: Size? = none,
+  will_top_up: Bool = false,
+) -> List<Sheet> {
+  var frames = List<Sheet>()
+  if used is some(bytes) {
+    frames.push(fill(format, items, edit waiting, Sheet { used: bytes, is_topped_up: true }))
+  }
+
+  for _ in 0..most {
+    if waiting.is_empty() { break }
+    frames.push(fill(format, items, edit waiting, Sheet {}))
+  }
+
+  if not will_top_up {
+    for at in reverse 0..frames.size {
+      for span in copy frames[at].spans {
+        if join_forward(format, edit frames, at, span) {
+          frames[at].spans.retain(other => other != span)
+        }
+      }
+    }
+  }
+
+  frames.filter(frame => not (frame.is_topped_up and frame.spans.is_empty()))
+}
+
 pub fn plan(format: Format, items: [Item]) -> List<List<Span>> {
-  var waiting = List<Span>(), frames = List<List<Span>>()
+  var waiting = List<Span>()
   for index, item in items {
     if can_fit(format, item) { waiting.push(Span { item: index, start: 0, end: item.size }) }
   }
 
-  while not waiting.is_empty() {
-    var frame = List<Span>()
-    while next_span(format, items, frame, waiting) is some(span) {
-      frame.push(span)
-      waiting.retain(rest => rest != span)
-      for edit rest in waiting {
-        if rest.item == span.item { rest.start = span.end }
-      }
-    }
-
-    frames.push(frame)
-  }
-
-  for at in reverse 0..frames.size {
-    for span in copy frames[at] {
-      if join_forward(format, edit frames, at, span) { frames[at].retain(other => other != span) }
-    }
-  }
-
-  frames
+  take_frames(format, items, edit waiting, Int.max_value()).map(frame => frame.spans)
 }
