@@ -27,7 +27,7 @@ pub Overfull is Shown {
   fn text(self) -> Text { "{@used} bytes can't be used in a frame of {@capacity}" }
 }
 
-pub fn Queue.new(format: Format) -> Queue { Queue { format, backlog: Backlog(Limits.of(format)) } }
+pub fn Queue.new(format: Format) -> Queue { Queue { format, backlog: Backlog() } }
 
 // How many items are unfinished, including any that have been sent in part.
 pub fn Queue.waiting_items(self) -> Size { @backlog.unfinished() }
@@ -44,11 +44,10 @@ pub fn Queue.add(edit self, item: Item) -> ignorable Size fails PackError {
   @offered = proof_only(@offered + [item])
 
   if item.has_point_past_end() { fail :point_past_end(number) }
-  limits = Limits.of(@format)
-  added = Cutter(number, item, limits) catch misfit { fail :never_fit([misfit]) }
+  added = Cutter(number, item, Limits.of(@format)) catch misfit { fail :never_fit([misfit]) }
   if item.size > most_bytes - @bytes_left { fail :too_large }
 
-  @backlog.add(added, proof_only(@offered), limits)
+  @backlog.add(added)
   @bytes_left += item.size
   number
 }
@@ -70,7 +69,7 @@ pub fn Queue.take(
   open = if used is some(bytes) and bytes <= @format.usable_size() { used } else { none }
   items: ProofOnly<[Item]> = proof_only(@offered)
   var drafts = @backlog.take(@format, items, proof_only(@drafted), most_frames, open, will_top_up)
-  @backlog.trim(items, Limits.of(@format))
+  @backlog.trim()
 
   is_topped_up = open is not none and not drafts[0].parts.is_empty()
   if open is not none and not is_topped_up { drafts.remove(0) }

@@ -8,17 +8,21 @@ import ./schedule
 
 // The cutters are in the order that their items were added. A finished one keeps its slot until
 // the slots are next rebuilt, so that the others needn't move each time.
-pub type Backlog { cutters: List<Cutter>, heads: Heads }
+pub type Backlog { cutters: List<Cutter>, heads: Heads, latest: Map<Int, Size> }
 
-pub fn Backlog.new(limits: Limits) -> Backlog {
-  Backlog { cutters: [], heads: Heads([], 0, proof_only([]), limits) }
+pub fn Backlog.new(slots: Size = 0) -> Backlog {
+  Backlog { cutters: [], heads: Heads.with_slots(slots), latest: Map() }
 }
 
 pub fn Backlog.unfinished(self) -> Size { @heads.unfinished }
 
-pub fn Backlog.add(edit self, take added: Cutter, items: ProofOnly<[Item]>, limits: Limits) {
-  if @heads.is_full() { @rebuild(items, limits) }
-  @heads.push(added, items, limits)
+pub fn Backlog.add(edit self, take added: Cutter) {
+  if @heads.is_full() { @rebuild() }
+  @push(added)
+}
+
+fn Backlog.push(edit self, take added: Cutter) {
+  @heads.push(added, edit @latest)
   @cutters.push(added)
 }
 
@@ -81,19 +85,15 @@ fn Backlog.fill_frames(
 }
 
 // Gives memory back once most of the items are finished. Those pay for the time that it takes.
-pub fn Backlog.trim(edit self, items: ProofOnly<[Item]>, limits: Limits) {
-  if 2 * @heads.unfinished < @cutters.size { @rebuild(items, limits) }
+pub fn Backlog.trim(edit self) {
+  if 2 * @heads.unfinished < @cutters.size { @rebuild() }
 }
 
 // Drops the finished items, and makes room for as many again as are left.
-fn Backlog.rebuild(edit self, items: ProofOnly<[Item]>, limits: Limits) {
-  var kept = List<Cutter>()
-  kept.reserve(@heads.unfinished)
-  cutters = replace(edit @cutters, [])
+fn Backlog.rebuild(edit self) {
+  fresh = Backlog(2 * @heads.unfinished + 1)
+  Backlog { cutters, heads, .. } = take replace(edit self, fresh)
   for at, each in take cutters {
-    if not @heads.finished[at] { kept.push(each) }
+    if not heads.finished[at] { @push(each) }
   }
-
-  @heads = Heads(kept, 2 * kept.size + 1, items, limits)
-  @cutters = kept
 }

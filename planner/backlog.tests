@@ -1,17 +1,16 @@
 const format = Format { capacity: 100, header_size: 10 }
 
 fn Backlog.add_item(edit self, number: Size, item: Item) {
-  limits = Limits.of(format)
-  @add(Cutter(number, item, limits), proof_only([]), limits)
+  @add(Cutter(number, item, Limits.of(format)))
 }
 
 fn Backlog.send_frame(edit self) {
   _ = @take(format, proof_only([]), proof_only([]), 1, none, false)
-  @trim(proof_only([]), Limits.of(format))
+  @trim()
 }
 
 test "it lets go of the items that pass an old one by" {
-  var backlog = Backlog(Limits.of(format))
+  var backlog = Backlog()
 
   // Each frame gets one of its blocks, and has room for a short item too.
   backlog.add_item(0, Item { size: 1 << 40, splits: :multiples_of(60) })
@@ -23,7 +22,7 @@ test "it lets go of the items that pass an old one by" {
 }
 
 test "it shrinks as a burst is sent" {
-  var backlog = Backlog(Limits.of(format))
+  var backlog = Backlog()
   for number in 0..1000 { backlog.add_item(number, Item { size: 90, stream: number }) }
   for left in reverse 0..1000 {
     backlog.send_frame()

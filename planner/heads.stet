@@ -10,7 +10,6 @@ pub type Heads {
   whole: Needs,
   partial: Needs,
   next_in_stream: List<Size?>,
-  last_in_stream: Map<Int, Size>,
   pub readonly streams: ProofOnly<List<Int>>,
   pub readonly finished: List<Bool>,
   pub readonly unfinished: Size,
@@ -74,41 +73,39 @@ spec fn finish_in_order(streams: [Int], finished: [Bool]) -> Bool {
   }
 }
 
-// It has room for at least this many items, counting those of the cutters.
-pub fn Heads.new(
-  cutters: [Cutter],
-  slots: Size,
-  items: ProofOnly<[Item]>,
-  limits: Limits,
-) -> Heads {
+// It has no items yet, and room for at least this many.
+pub fn Heads.with_slots(slots: Size) -> Heads {
+  Heads {
+    whole: Needs(slots),
+    partial: Needs(slots),
+    next_in_stream: [],
+    streams: proof_only([]),
+    finished: [],
+    unfinished: 0,
+  }
+}
+
+pub fn Heads.new(cutters: [Cutter], items: ProofOnly<[Item]>, limits: Limits) -> Heads {
   proved require every cutter in cutters { cutter.suits(items, limits) }
   claim result.is_sound()
   claim every at, cutter in cutters { result.is_up_to_date(at, cutter, items, limits) }
   claim result.streams == cutters.map(cutter => cutter.stream)
   claim every is_finished in result.finished { not is_finished }
 
-  var heads = Heads {
-    whole: Needs(slots),
-    partial: Needs(slots),
-    next_in_stream: [],
-    last_in_stream: Map(),
-    streams: proof_only([]),
-    finished: [],
-    unfinished: 0,
-  }
-
+  var heads = Heads.with_slots(cutters.size), latest = Map<Int, Size>()
   heads.next_in_stream.reserve(cutters.size)
-  for cutter in cutters { heads.push(cutter, items, limits) }
+  for cutter in cutters { heads.push(cutter, edit latest) }
   heads
 }
 
 pub fn Heads.is_full(self) -> Bool { @finished.size == @whole.size() }
 
-// Adds an item after all the others.
-pub fn Heads.push(edit self, cutter: Cutter, items: ProofOnly<[Item]>, limits: Limits) {
+// Adds an item after all the others. `latest` has the last item of each stream, and is kept by the
+// caller, since it's of no use once there are no more to add.
+pub fn Heads.push(edit self, cutter: Cutter, edit latest: Map<Int, Size>) {
   index = @finished.size
   var is_next = true
-  if @last_in_stream.put(cutter.stream, index) is some(previous) {
+  if latest.put(cutter.stream, index) is some(previous) {
     @next_in_stream[previous] = index
     is_next = @finished[previous]
   }

@@ -136,16 +136,18 @@ fn settle(
           + if item == part.item { max(part.size(), 1) } else { 0 }
     }
 
-    var place = Place { draft: settled.size, part: kept.parts.size }
-    if next_fragment.swap_remove(part.item) is some(next)
-        and try_join(proof_only(format), items, edit settled, next, part) {
-      place = next
-    } else {
-      proof leaves_room(format, draft.parts, at)
-      kept.add(part)
+    here = Place { draft: settled.size, part: kept.parts.size }
+    var has_joined = false
+    if edit next_fragment.get(part.item) is some(next) {
+      has_joined = try_join(proof_only(format), items, edit settled, next, part)
+      if not has_joined { next = here }
+      if part.start == 0 { next_fragment.swap_remove(part.item) }
+    } else if part.start > 0 {
+      next_fragment[part.item] = here
     }
 
-    if part.start > 0 { next_fragment[part.item] = place }
+    proof leaves_room(format, draft.parts, at)
+    if not has_joined { kept.add(part) }
   }
 
   prove every done in kept.parts { done.start == weight_of(earlier, done.item) }

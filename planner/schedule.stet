@@ -37,7 +37,7 @@ pub fn fill_frames(
 
   limits = Limits.of(format)
   most_countable = Int.max_value() / format.capacity
-  var drafts = List<Draft>(), heads = Heads(cutters, cutters.size, items, limits)
+  var drafts = List<Draft>(), heads = Heads(cutters, items, limits)
   while heads.unfinished > 0 {
     invariant agree(cutters, heads, items, limits) and same_items(old cutters, cutters)
     invariant every draft in drafts {
