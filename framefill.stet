@@ -14,6 +14,7 @@ import ./planner/backlog { Backlog }
 import ./planner/cutter { Cutter, Limits, limits_of }
 import ./planner/draft { Draft }
 import ./planner/outcome
+import ./planner/past { Past }
 import ./planner/rejoin
 import ./planner/schedule
 import ./rules
@@ -235,24 +236,31 @@ fn plan_frames(
   }
 
   filled = schedule.fill_frames(format, proof_only(items), cutters) else fail :too_large
-  drafts = rejoin.undo_needless_splits(format, proof_only(items), filled)
+  drafts = rejoin.undo_needless_splits(format, proof_only(items), proof_only([]), filled)
   frames = drafts.map(draft => draft.lay_out())
 
   proof outcome.keeps_the_rules(format, items, misfits, drafts, frames)
-  Plan { usage: total_usage(proof_only(format), frames), frames }
+  prove every draft in drafts {
+    draft.format == format and draft.used == 0 and draft.parts.size > 0
+  }
+
+  prove every frame in frames { rules.is_accounted_for(format, frame, 0) }
+  proof outcome.bytes_add_up(frames, format.capacity)
+  Plan { usage: total_usage(frames), frames }
 }
 
-fn total_usage(format: ProofOnly<Format>, frames: [Frame]) -> Usage {
-  proved require frames.size * format.capacity <= most_bytes
-  proved require every frame in frames { rules.is_accounted_for(format, frame) }
+fn total_usage(frames: [Frame]) -> Usage {
+  proved require frames.sum(frame => rules.bytes_in(frame.usage)) <= most_bytes
   claim rules.is_total_of(result, frames)
 
   var payload = 0, headers = 0, padding = 0, unused = 0
   for done, frame in frames {
     invariant payload >= 0 and headers >= 0 and padding >= 0 and unused >= 0
-    invariant payload + headers + padding + unused == done * format.capacity
+    invariant payload + headers + padding + unused
+      == frames[..done].sum(each => rules.bytes_in(each.usage))
 
-    prove (done + 1) * format.capacity <= frames.size * format.capacity
+    prove frames[..done + 1].sum(each => rules.bytes_in(each.usage))
+      <= frames.sum(each => rules.bytes_in(each.usage))
     payload += frame.usage.payload
     headers += frame.usage.headers
     padding += frame.usage.padding

@@ -52,9 +52,9 @@ pub proof fn a_needless_small_fragment_is_ruled_out() {
 // An empty piece takes 2 bytes there.
 pub proof fn a_frame_has_no_holes() {
   spec first = span(1, 0, 0)
-  claim rules.are_back_to_back(tight, [first, Piece { ..first, offset: 2 }])
-  claim not rules.are_back_to_back(tight, [first, Piece { ..first, offset: 3 }])
-  claim not rules.are_back_to_back(tight, [Piece { ..first, offset: 1 }])
+  claim rules.are_back_to_back(tight, [first, Piece { ..first, offset: 2 }], 0)
+  claim not rules.are_back_to_back(tight, [first, Piece { ..first, offset: 3 }], 0)
+  claim not rules.are_back_to_back(tight, [Piece { ..first, offset: 1 }], 0)
 }
 
 pub proof fn misfits_are_listed_exactly() {

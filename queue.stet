@@ -7,10 +7,9 @@ pub type Queue {
   backlog: Backlog,
   next_number: Size = 0,
   bytes_left: Int = 0,
-  // Every item so far, refused or not.
-  offered: ProofOnly<List<Item>> = proof_only([]),
-  drafted: ProofOnly<List<Draft>> = proof_only([]),
+  past: ProofOnly<Past>,
 }
+  claim @backlog.tracks(@past) and @past.format == @format and @past.items.size == @next_number
 
 // The frames of one take.
 pub data Batch {
@@ -27,7 +26,13 @@ pub Overfull is Shown {
   fn text(self) -> Text { "{@used} bytes can't be used in a frame of {@capacity}" }
 }
 
-pub fn Queue.new(format: Format) -> Queue { Queue { format, backlog: Backlog() } }
+pub fn Queue.new(format: Format) -> Queue {
+  Queue {
+    format,
+    backlog: Backlog(),
+    past: proof_only(Past { format, items: [], accepted: [], drafts: [] }),
+  }
+}
 
 // How many items are unfinished, including any that have been sent in part.
 pub fn Queue.waiting_items(self) -> Size { @backlog.unfinished() }
@@ -41,13 +46,15 @@ pub fn Queue.add(edit self, item: Item) -> ignorable Size fails PackError {
   number = @next_number
   if number == Size.largest() { fail :too_large }
   @next_number += 1
-  @offered = proof_only(@offered + [item])
+  proof backlog.offer_changes_nothing(@backlog, @past, item)
+  @past = proof_only(@past.offering(item))
 
   if item.has_point_past_end() { fail :point_past_end(number) }
   added = Cutter(number, item, Limits.of(@format)) catch misfit { fail :never_fit([misfit]) }
   if item.size > most_bytes - @bytes_left { fail :too_large }
 
-  @backlog.add(added)
+  @backlog.add(added, @past)
+  @past = proof_only(@past.accepting(number))
   @bytes_left += item.size
   number
 }
@@ -67,16 +74,15 @@ pub fn Queue.take(
 
   // Past the last aligned offset, not even an empty piece has a place.
   open = if used is some(bytes) and bytes <= @format.usable_size() { used } else { none }
-  items: ProofOnly<[Item]> = proof_only(@offered)
-  var drafts = @backlog.take(@format, items, proof_only(@drafted), most_frames, open, will_top_up)
-  @backlog.trim()
+  var drafts = @backlog.take(@format, @past, most_frames, open, will_top_up)
+  @past = proof_only(@past.after(drafts))
+  @backlog.trim(@past)
 
   is_topped_up = open is not none and not drafts[0].parts.is_empty()
   if open is not none and not is_topped_up { drafts.remove(0) }
 
   frames = drafts.map(draft => draft.lay_out())
-  usage = total_usage(proof_only(@format), frames)
+  usage = total_usage(frames)
   @bytes_left -= usage.payload
-  @drafted = proof_only(@drafted + drafts)
   Batch { plan: Plan { frames, usage }, is_topped_up }
 }

@@ -28,22 +28,32 @@ pub spec fn pieces_fit(format: Format, pieces: [Piece], limit: Int) -> Bool {
   }
 }
 
-// The first piece is at the frame's start, and only padding comes between one piece and the next.
-// So a receiver can find each header from the one before.
-pub spec fn are_back_to_back(format: Format, pieces: [Piece]) -> Bool {
+// The first piece is at the frame's start, or as soon as it can be after the used bytes, and only
+// padding comes between one piece and the next. So a receiver can find each header from the one
+// before.
+pub spec fn are_back_to_back(format: Format, pieces: [Piece], used: Int) -> Bool {
   every at, piece in pieces {
-    piece.offset == pieces[..at].sum(earlier => padded_size(format, earlier.end - earlier.start))
+    piece.offset
+      == first_offset(format, used)
+        + pieces[..at].sum(earlier => padded_size(format, earlier.end - earlier.start))
   }
 }
 
-// Each byte of the frame is counted once, and under the right name.
-pub spec fn is_accounted_for(format: Format, frame: Frame) -> Bool {
+// Each byte of the frame is counted once, and under the right name, unless it was already used.
+pub spec fn is_accounted_for(format: Format, frame: Frame, used: Int) -> Bool {
   usage = frame.usage
   usage.payload == frame.pieces.sum(piece => piece.end - piece.start)
     and usage.headers == frame.pieces.size * format.header_size
-    and usage.padding == frame.pieces.sum(piece => padding_after(format, piece.end - piece.start))
+    and usage.padding
+      == first_offset(format, used)
+        - used
+        + frame.pieces.sum(piece => padding_after(format, piece.end - piece.start))
     and usage.unused >= 0
-    and usage.payload + usage.headers + usage.padding + usage.unused == format.capacity
+    and bytes_in(usage) == format.capacity - used
+}
+
+pub spec fn bytes_in(usage: Usage) -> Int {
+  usage.payload + usage.headers + usage.padding + usage.unused
 }
 
 // The pieces in the order that a receiver gets them.
@@ -98,8 +108,8 @@ pub spec fn keeps_streams_in_order(items: [Item], pieces: [Piece]) -> Bool {
 pub spec fn has_sound_frames(format: Format, plan: Plan) -> Bool {
   (every frame in plan.frames {
     pieces_fit(format, frame.pieces, format.capacity)
-      and are_back_to_back(format, frame.pieces)
-      and is_accounted_for(format, frame)
+      and are_back_to_back(format, frame.pieces, 0)
+      and is_accounted_for(format, frame, 0)
   }) and is_total_of(plan.usage, plan.frames)
 }
 

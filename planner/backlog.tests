@@ -1,12 +1,15 @@
 const format = Format { capacity: 100, header_size: 10 }
 
+// Tests don't keep what only proofs can read.
+spec fn any_past() -> Past { Past { format, items: [], accepted: [], drafts: [] } }
+
 fn Backlog.add_item(edit self, number: Size, item: Item) {
-  @add(Cutter(number, item, Limits.of(format)))
+  @add(Cutter(number, item, Limits.of(format)), proof_only(any_past()))
 }
 
 fn Backlog.send_frame(edit self) {
-  _ = @take(format, proof_only([]), proof_only([]), 1, none, false)
-  @trim()
+  _ = @take(format, proof_only(any_past()), 1, none, false)
+  @trim(proof_only(any_past()))
 }
 
 test "it lets go of the items that pass an old one by" {
@@ -24,6 +27,7 @@ test "it lets go of the items that pass an old one by" {
 test "it shrinks as a burst is sent" {
   var backlog = Backlog()
   for number in 0..1000 { backlog.add_item(number, Item { size: 90, stream: number }) }
+
   for left in reverse 0..1000 {
     backlog.send_frame()
     expect backlog.unfinished() == left and backlog.cutters.size <= 2 * left

@@ -46,6 +46,7 @@ pub fn Draft.try_join(edit self, at: Size, previous: Part) -> Bool {
     and @parts[at].start == previous.end
   claim if result {
     @format == old @format
+      and @used == old @used
       and @parts
         == (old @parts).with_item_at(at, Part { ..(old @parts)[at], start: previous.start })
       and @parts[at].size() <= @format.max_payload()
@@ -71,15 +72,15 @@ pub spec fn carry_the_same(pieces: [Piece], parts: [Part]) -> Bool {
 
 pub fn Draft.lay_out(self) -> Frame {
   claim rules.pieces_fit(@format, result.pieces, @format.capacity)
-  claim rules.are_back_to_back(@format, result.pieces)
-  claim rules.is_accounted_for(@format, result)
+  claim rules.are_back_to_back(@format, result.pieces, @used)
+  claim rules.is_accounted_for(@format, result, @used)
   claim carry_the_same(result.pieces, @parts)
 
   var pieces = List<Piece>(), offset: Int = @used.round_up(@format.alignment), payload = 0
   pieces.reserve(@parts.size)
   for at, part in @parts {
     invariant offset % @format.alignment == 0
-    invariant offset == space_for(@format, @parts[..at])
+    invariant offset == rules.first_offset(@format, @used) + space_for(@format, @parts[..at])
     invariant rules.pieces_fit(@format, pieces, offset)
 
     pieces.push(Piece { item: part.item, start: part.start, end: part.end, offset })

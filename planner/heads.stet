@@ -14,6 +14,7 @@ pub type Heads {
   pub readonly finished: List<Bool>,
   pub readonly unfinished: Size,
 }
+  claim @unfinished == @finished.count(is_finished => not is_finished)
 
 // This item isn't finished, and the earlier ones of its stream are.
 pub spec fn Heads.has(self, index: Int) -> Bool { is_head(@streams, @finished, index) }
@@ -46,7 +47,7 @@ pub spec fn Heads.is_up_to_date(
 
 pub spec fn Heads.is_sound(self) -> Bool {
   @streams.size == @finished.size <= @whole.row().size == @partial.row().size
-    and are_links(@next_in_stream, @streams, @streams.size)
+    and are_links(@next_in_stream, @streams)
     and finish_in_order(@streams, @finished)
     and every index in 0..@whole.row().size {
       if @has(index) {
@@ -57,13 +58,25 @@ pub spec fn Heads.is_sound(self) -> Bool {
     }
 }
 
-// Each link leads to the next item of the same stream, if that's one of the first count items.
-spec fn are_links(links: [Size?], streams: [Int], count: Int) -> Bool {
-  count <= links.size == streams.size and every index, link in links {
-    (if link is some(next) { index < next < count and streams[next] == streams[index] })
-      and every between in index + 1..(link else count) { streams[between] != streams[index] }
+// Each link leads to the next item of the same stream.
+spec fn are_links(links: [Size?], streams: [Int]) -> Bool {
+  links.size == streams.size and every index, link in links {
+    (if link is some(next) {
+      index < next < streams.size and streams[next] == streams[index]
+    })
+      and every between in index + 1..(link else streams.size) {
+        streams[between] != streams[index]
+      }
   }
 }
+
+// The map has the last item of each stream.
+pub spec fn are_latest(latest: Map<Int, Size>, streams: [Int]) -> Bool {
+  (every stream, last in latest { last < streams.size and streams[last] == stream })
+    and every index, stream in streams { latest.get(stream) is some(last) and index <= last }
+}
+
+pub spec fn Heads.slots(self) -> Int { @whole.row().size }
 
 spec fn finish_in_order(streams: [Int], finished: [Bool]) -> Bool {
   streams.size == finished.size and every index in 0..streams.size {
@@ -75,6 +88,8 @@ spec fn finish_in_order(streams: [Int], finished: [Bool]) -> Bool {
 
 // It has no items yet, and room for at least this many.
 pub fn Heads.with_slots(slots: Size) -> Heads {
+  claim result.is_sound() and result.slots() >= slots and result.finished.size == 0
+
   Heads {
     whole: Needs(slots),
     partial: Needs(slots),
@@ -94,15 +109,43 @@ pub fn Heads.new(cutters: [Cutter], items: ProofOnly<[Item]>, limits: Limits) ->
 
   var heads = Heads.with_slots(cutters.size), latest = Map<Int, Size>()
   heads.next_in_stream.reserve(cutters.size)
-  for cutter in cutters { heads.push(cutter, edit latest) }
+  for index, cutter in cutters {
+    invariant heads.is_sound()
+      and heads.slots() >= cutters.size
+      and are_latest(latest, heads.streams)
+    invariant heads.streams.size == index
+    invariant every done in 0..index {
+      heads.streams[done] == cutters[done].stream and not heads.finished[done]
+    }
+
+    invariant every done in 0..index { heads.is_up_to_date(done, cutters[done], items, limits) }
+
+    heads.push(cutter, edit latest)
+  }
+
   heads
 }
 
-pub fn Heads.is_full(self) -> Bool { @finished.size == @whole.size() }
+pub fn Heads.is_full(self) -> Bool {
+  claim result == (@finished.size == @slots())
+
+  @finished.size == @whole.size()
+}
 
 // Adds an item after all the others. `latest` has the last item of each stream, and is kept by the
 // caller, since it's of no use once there are no more to add.
 pub fn Heads.push(edit self, cutter: Cutter, edit latest: Map<Int, Size>) {
+  proved require @is_sound() and @finished.size < @slots() and are_latest(latest, @streams)
+  claim @is_sound() and @slots() == (old self).slots() and are_latest(latest, @streams)
+  claim @streams == old @streams + [cutter.stream] and @finished == old @finished + [false]
+  claim every at in 0..old @finished.size {
+    @has(at) == (old self).has(at) and @need(at) == (old self).need(at)
+  }
+
+  claim if @has(old @finished.size) {
+    @need(old @finished.size) == min(cutter.rest(), cutter.least_room)
+  }
+
   index = @finished.size
   var is_next = true
   if latest.put(cutter.stream, index) is some(previous) {
@@ -131,6 +174,13 @@ fn Heads.earliest(self) -> Size? {
 // The item that starts a frame. In a new frame that's always the earliest, but a partly filled one
 // may have too little room for it.
 pub fn Heads.first_for(self, room: Int) -> Size? {
+  proved require @is_sound() and room <= largest_size
+  claim if result is some(index) {
+    @has(index) and @need(index) <= room
+  } else {
+    @unfinished == 0 or any index in 0..@finished.size { @has(index) and @need(index) > room }
+  }
+
   index = try @earliest()
   if min(@whole.get(index), @partial.get(index)) <= room { index } else { @best_for(room) }
 }

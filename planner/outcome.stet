@@ -12,9 +12,9 @@ pub spec fn are_laid_out(frames: [Frame], drafts: [Draft]) -> Bool {
     and every at, frame in frames { carry_the_same(frame.pieces, drafts[at].parts) }
 }
 
-spec fn pieces_of(frames: [Frame]) -> [Piece] { frames.flat_map(frame => frame.pieces) }
+pub spec fn pieces_of(frames: [Frame]) -> [Piece] { frames.flat_map(frame => frame.pieces) }
 
-spec fn parts_of(drafts: [Draft]) -> [Part] { drafts.flat_map(draft => draft.parts) }
+pub spec fn parts_of(drafts: [Draft]) -> [Part] { drafts.flat_map(draft => draft.parts) }
 
 spec fn are_orderly(items: [Item], limits: Limits, parts: [Part]) -> Bool {
   every at, part in parts {
@@ -33,22 +33,44 @@ pub proof fn keeps_the_rules(
 ) {
   require sequence.keep_the_rules(format, items, drafts), are_laid_out(frames, drafts)
   require rules.lists_misfits(format, items, misfits)
+  require sequence.carry_all(items, limits_of(format), drafts)
 
   spec pieces = frames.flat_map(frame => frame.pieces)
   claim rules.covers_items(items, pieces, misfits)
   claim rules.keeps_streams_in_order(items, pieces)
   claim rules.has_fewest_small_fragments(format, items, pieces)
 
-  (limits, parts) = (limits_of(format), parts_of(drafts))
   same_in_a_row(frames, drafts)
-  orderly_in_a_row(format, items, drafts)
+  keeps_them_so_far(format, items, drafts, pieces)
   prove every index, item in items {
-    weight_in(parts, index) == if rules.is_reported(misfits, index) { 0 } else { max(item.size, 1) }
+    weight_of(drafts, index)
+      == if rules.is_reported(misfits, index) { 0 } else { max(item.size, 1) }
   } by {
     cutter.limits_match(format, item)
+    prove limits_of(format).admit(item)
+      or every draft in drafts { weight_in(draft.parts, index) == 0 }
+  }
+}
+
+// The rules that don't need every item to be finished.
+pub proof fn keeps_them_so_far(format: Format, items: [Item], drafts: [Draft], pieces: [Piece]) {
+  require sequence.keep_the_rules(format, items, drafts), carry_the_same(pieces, parts_of(drafts))
+  claim rules.follow_on(items, pieces)
+  claim rules.keeps_streams_in_order(items, pieces)
+  claim rules.has_fewest_small_fragments(format, items, pieces)
+  claim every piece in pieces {
+    rules.is_legal_span(items, piece.item, piece.start, piece.end)
+  }
+
+  claim every index, item in items { weighs(pieces, index, item, weight_of(drafts, index)) }
+
+  (limits, parts) = (limits_of(format), parts_of(drafts))
+  orderly_in_a_row(format, items, drafts)
+  prove every index in 0..items.size { weight_in(parts, index) == weight_of(drafts, index) } by {
     weight_in_a_row(drafts, index)
   }
 
+  prove every part in parts { max(part.end, 1) <= weight_of(drafts, part.item) }
   prove every index, item in items { weighs(pieces, index, item, weight_in(parts, index)) } by {
     weight_is_bytes(items, limits, pieces, parts, index)
   }
@@ -75,7 +97,14 @@ pub proof fn keeps_the_rules(
   }
 }
 
-proof fn same_in_a_row(frames: [Frame], drafts: [Draft]) {
+pub proof fn bytes_add_up(frames: [Frame], capacity: Int) {
+  require every frame in frames { rules.bytes_in(frame.usage) == capacity }
+  claim frames.sum(frame => rules.bytes_in(frame.usage)) == frames.size * capacity
+
+  if frames.size > 0 { bytes_add_up(frames[..frames.size - 1], capacity) }
+}
+
+pub proof fn same_in_a_row(frames: [Frame], drafts: [Draft]) {
   require are_laid_out(frames, drafts)
   claim carry_the_same(pieces_of(frames), parts_of(drafts))
 
@@ -104,13 +133,15 @@ proof fn orderly_in_a_row(format: Format, items: [Item], drafts: [Draft]) {
   }
 }
 
-// An item's parts don't overlap, so if they weigh as much as the item, they leave no holes.
+// An item's parts don't overlap, so if none goes beyond what they weigh, they leave no holes.
 proof fn starts_at_weight(items: [Item], limits: Limits, parts: [Part], at: Int) {
   require are_orderly(items, limits, parts), 0 <= at < parts.size
 
   spec part = parts[at]
 
-  require weight_in(parts, part.item) == max(items[part.item].size, 1)
+  require every other in parts {
+    if other.item == part.item { max(other.end, 1) <= weight_in(parts, part.item) }
+  }
 
   claim part.start == weight_in(parts[..at], part.item)
 
@@ -121,7 +152,7 @@ proof fn starts_at_weight(items: [Item], limits: Limits, parts: [Part], at: Int)
     parts[at + 1..],
     part.item,
     max(part.end, 1),
-    max(items[part.item].size, 1),
+    weight_in(parts, part.item),
   )
 }
 
@@ -153,7 +184,7 @@ proof fn weight_between(
 }
 
 // The pieces carry as much of the item as this weight stands for.
-spec fn weighs(pieces: [Piece], index: Int, item: Item, weight: Int) -> Bool {
+pub spec fn weighs(pieces: [Piece], index: Int, item: Item, weight: Int) -> Bool {
   weight >= 0
     and rules.is_sent(pieces, index) == (weight > 0)
     and rules.bytes_sent(pieces, index) == if item.size == 0 { 0 } else { weight }

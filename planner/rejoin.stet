@@ -21,14 +21,16 @@ data Place { draft: Size, part: Size }
 pub fn undo_needless_splits(
   format: Format,
   items: ProofOnly<[Item]>,
+  past: ProofOnly<[Draft]>,
   take drafts: List<Draft>,
 ) -> List<Draft> {
-  proved require sequence.keep_the_rules(format, items, drafts) and sequence.follow_on(drafts)
-  proved require every draft in drafts {
-    sequence.is_full_length(items, limits_of(format), draft.parts[0])
-  }
-
-  claim sequence.keep_the_rules(format, items, result) and result.size == old drafts.size
+  spec limits = limits_of(format)
+  spec all = past + old drafts
+  proved require sequence.keep_the_rules(format, items, past + drafts)
+    and sequence.follow_on(past, drafts)
+  claim sequence.keep_the_rules(format, items, past + result) and result.size == old drafts.size
+  claim every item: Size { weight_of(result, item) == weight_of(old drafts, item) }
+  claim every at, draft in result { stands_for(items, limits, draft, (old drafts)[at]) }
 
   // For each item that has been split, where its earliest fragment so far is.
   var settled = List<Draft>(), next_fragment = Map<Size, Place>()
@@ -36,41 +38,65 @@ pub fn undo_needless_splits(
     invariant drafts.size + settled.size == old drafts.size
       and identical(drafts, (old drafts)[..drafts.size])
     invariant are_settled(format, items, settled)
-    invariant every waiting in drafts { precede_all(items, waiting.parts, settled) }
-    invariant every item, next in next_fragment {
-      starts_at(settled, next, item, weight_of(drafts, item))
+    invariant every done in settled { sequence.end_within(done.parts, all) }
+    invariant every at, done in settled {
+      stands_for(items, limits, done, (old drafts)[old drafts.size - 1 - at])
     }
 
-    invariant every item in 0..items.size {
+    invariant every waiting in past + drafts { precede_all(items, waiting.parts, settled) }
+    invariant every item, next in next_fragment {
+      starts_at(settled, next, item, weight_of(past + drafts, item))
+    }
+
+    invariant every item: Size {
       weight_of(drafts, item) + weight_of(settled, item) == weight_of(old drafts, item)
     }
 
     decreases drafts.size
 
     prove identical(draft, (old drafts)[drafts.size])
-    prove every waiting in drafts { comes_before(items, waiting.parts, draft.parts) }
-    prove every part in draft.parts { part.start == weight_of(drafts, part.item) }
-    settle(format, items, proof_only(drafts), draft, edit settled, edit next_fragment)
+    prove identical(draft, all[past.size + drafts.size])
+    prove every at, waiting in past + drafts { identical(waiting, all[at]) }
+    prove every waiting in past + drafts { comes_before(items, waiting.parts, draft.parts) }
+    prove every part in draft.parts { part.start == weight_of(past + drafts, part.item) }
+    settle(
+      format,
+      items,
+      proof_only(all),
+      proof_only(past + drafts),
+      draft,
+      edit settled,
+      edit next_fragment,
+    )
   }
 
   spec backward = settled
   settled.reverse()
-  prove every item in 0..items.size { weight_of(settled, item) == weight_of(backward, item) }
+  prove every item: Size { weight_of(settled, item) == weight_of(backward, item) }
+  proof keep_the_rules_in_turn(format, items, past, old drafts, backward, settled)
   settled
+}
+
+// The draft is for the same frame as before, and isn't empty if that's a new one.
+pub spec fn stands_for(items: [Item], limits: Limits, draft: Draft, before: Draft) -> Bool {
+  draft.used == before.used
+    and draft.parts.size <= before.parts.size
+    and if sequence.starts_afresh(items, limits, before) { draft.parts.size > 0 }
 }
 
 // Moves each of a draft's parts to its next fragment if it can, and settles those that are left.
 fn settle(
   format: Format,
   items: ProofOnly<[Item]>,
+  all: ProofOnly<[Draft]>,
   earlier: ProofOnly<[Draft]>,
   draft: Draft,
   edit settled: List<Draft>,
   edit next_fragment: Map<Size, Place>,
 ) {
   spec limits = limits_of(format)
-  proved require sequence.is_sound(format, items, draft)
-    and sequence.is_full_length(items, limits, draft.parts[0])
+  proved require sequence.is_sound(format, items, draft) and sequence.end_within(draft.parts, all)
+  proved require every done in settled { sequence.end_within(done.parts, all) }
   proved require every part in draft.parts { part.start == weight_of(earlier, part.item) }
   proved require are_settled(format, items, settled) and precede_all(items, draft.parts, settled)
   proved require every waiting in earlier {
@@ -82,19 +108,24 @@ fn settle(
   }
 
   claim are_settled(format, items, settled) and settled.size == old settled.size + 1
+  claim every done in settled { sequence.end_within(done.parts, all) }
+  claim stands_for(items, limits, settled[old settled.size], draft)
+  claim have_same_shape(old settled, settled[..old settled.size])
   claim every waiting in earlier { precede_all(items, waiting.parts, settled) }
   claim every item, next in next_fragment {
     starts_at(settled, next, item, weight_of(earlier, item))
   }
 
-  claim every item in 0..items.size {
+  claim every item: Size {
     weight_of(settled, item) == weight_of(old settled, item) + weight_in(draft.parts, item)
   }
 
   var kept = Draft(format, draft.used)
   for at, part in draft.parts {
     invariant kept.format == format and sequence.suit_a_frame(items, limits, kept.parts)
-    invariant at == 0 or kept.parts.size > 0
+    invariant kept.used == draft.used and kept.parts.size <= at
+    invariant if at > 0 and sequence.starts_afresh(items, limits, draft) { kept.parts.size > 0 }
+    invariant have_same_shape(old settled, settled)
     invariant space_for(format, kept.parts) <= space_for(format, draft.parts[..at])
     invariant every done in kept.parts {
       any index in 0..at { draft.parts[index] == done }
@@ -120,7 +151,7 @@ fn settle(
       }
     }
 
-    invariant every item in 0..items.size {
+    invariant every item: Size {
       weight_of(settled, item) + weight_in(kept.parts, item)
         == weight_of(old settled, item) + weight_in(draft.parts[..at], item)
     }
@@ -130,7 +161,7 @@ fn settle(
     }
 
     prove weight_in(draft.parts[at + 1..], part.item) == 0
-    prove every item in 0..items.size {
+    prove every item: Size {
       weight_in(draft.parts[at..], item)
         == weight_in(draft.parts[at + 1..], item)
           + if item == part.item { max(part.size(), 1) } else { 0 }
@@ -167,7 +198,7 @@ fn try_join(
   proved require are_settled(format, items, settled) and precedes_all(items, part, settled)
   proved require sequence.is_well_cut(items, limits, part)
     and starts_at(settled, next, part.item, part.start + max(part.end - part.start, 1))
-  claim are_settled(format, items, settled)
+  claim are_settled(format, items, settled) and have_same_shape(old settled, settled)
   claim if result {
     is_joined(old settled, settled, next, part)
   } else {
@@ -175,7 +206,7 @@ fn try_join(
   }
 
   claim if result { not sequence.is_full_length(items, limits, part) }
-  claim every item in 0..items.size {
+  claim every item: Size {
     weight_of(settled, item)
       == weight_of(old settled, item)
         + if result and item == part.item { max(part.size(), 1) } else { 0 }
@@ -186,7 +217,7 @@ fn try_join(
   has_joined = settled[next.draft].try_join(next.part, part)
   proof if has_joined {
     cuts.joins_are_thrifty(items[part.item], limits, part.start, part.end, following.end)
-    prove every item in 0..items.size {
+    prove every item: Size {
       weight_in(settled[next.draft].parts, item)
         == weight_in((old settled)[next.draft].parts, item)
           + if item == part.item { part.size() } else { 0 }

@@ -29,10 +29,9 @@ pub fn fill_frames(
 
   claim if result is some(drafts) {
     sequence.keep_the_rules(format, items, drafts)
-      and sequence.follow_on(drafts)
-      and every draft in drafts {
-        sequence.is_full_length(items, limits_of(format), draft.parts[0])
-      }
+      and sequence.carry_all(items, limits_of(format), drafts)
+      and sequence.follow_on([], drafts)
+      and every draft in drafts { sequence.starts_afresh(items, limits_of(format), draft) }
   }
 
   limits = Limits.of(format)
@@ -40,12 +39,8 @@ pub fn fill_frames(
   var drafts = List<Draft>(), heads = Heads(cutters, items, limits)
   while heads.unfinished > 0 {
     invariant agree(cutters, heads, items, limits) and same_items(old cutters, cutters)
-    invariant every draft in drafts {
-      sequence.is_sound(format, items, draft)
-        and sequence.is_full_length(items, limits, draft.parts[0])
-    }
-
-    invariant sequence.are_in_order(items, drafts) and sequence.follow_on(drafts)
+    invariant every draft in drafts { sequence.starts_afresh(items, limits, draft) }
+    invariant sequence.keep_the_rules(format, items, drafts) and sequence.follow_on([], drafts)
 
     // So whichever part is cut next, the drafts stay in order.
     invariant every draft in drafts { precede_the_rest(draft.parts, cutters, heads, items) }
@@ -59,14 +54,22 @@ pub fn fill_frames(
 
     spec before = drafts
     drafts.push(fill_frame(format, items, limits, proof_only(drafts), edit cutters, edit heads))
+    proof sequence.one_more(format, items, before, drafts[before.size])
     proof work.closing_keeps_it(items, limits, before, drafts[before.size])
     proof work.bounds_the_frames(format, items, drafts.size)
     if drafts.size > most_countable { return none }
   }
 
+  prove every is_finished in heads.finished { is_finished }
+  prove every each in cutters {
+    weight_of(drafts, each.item) == max(items[each.item].size, 1)
+  }
+
+  prove every at, each in old cutters { cutters[at].item == each.item }
   drafts
 }
 
+// A frame with some bytes used may get no part.
 pub fn fill_frame(
   format: Format,
   items: ProofOnly<[Item]>,
@@ -77,16 +80,22 @@ pub fn fill_frame(
   used: Size = 0,
 ) -> Draft {
   proved require limits == limits_of(format) and agree(cutters, heads, items, limits)
+  proved require used <= format.capacity - format.capacity % format.alignment
   proved require every draft in earlier { precede_the_rest(draft.parts, cutters, heads, items) }
   proved require every at, cutter in cutters {
     weight_of(earlier, cutter.item) == progress(cutters, heads, items, at)
   }
 
   claim agree(cutters, heads, items, limits) and same_items(old cutters, cutters)
-  claim sequence.is_sound(format, items, result)
-    and sequence.is_full_length(items, limits, result.parts[0])
-  claim work.left(items, limits, earlier, result.parts)
-    <= work.left(items, limits, earlier, []) - work.per_frame(limits)
+  claim heads.streams == old heads.streams
+  claim sequence.is_sound(format, items, result) and result.used == used
+  claim every part in result.parts { cutter.has_one_for(old cutters, part.item) }
+  claim if used == 0 and old heads.unfinished > 0 {
+    sequence.starts_afresh(items, limits, result)
+      and work.left(items, limits, earlier, result.parts)
+        <= work.left(items, limits, earlier, []) - work.per_frame(limits)
+  }
+
   claim every draft in earlier { sequence.comes_before(items, draft.parts, result.parts) }
   claim every part in result.parts { part.start == weight_of(earlier, part.item) }
   claim every draft in earlier { precede_the_rest(draft.parts, cutters, heads, items) }
@@ -101,10 +110,16 @@ pub fn fill_frame(
     invariant agree(cutters, heads, items, limits) and same_items(old cutters, cutters)
     invariant draft.format == format and sequence.suit_a_frame(items, limits, draft.parts)
     invariant if next is some(chosen) { heads.has(chosen) and heads.need(chosen) <= draft.room() }
-    invariant if draft.parts.is_empty() {
-      next is not none and draft.room() == limits.max_payload
-    } else {
-      sequence.is_full_length(items, limits, draft.parts[0])
+    invariant heads.streams == old heads.streams and draft.used == used
+    invariant every part in draft.parts { cutter.has_one_for(old cutters, part.item) }
+    invariant if used == 0 and old heads.unfinished > 0 {
+      if draft.parts.is_empty() {
+        next is not none and draft.room() == limits.max_payload
+      } else {
+        sequence.is_full_length(items, limits, draft.parts[0])
+          and work.left(items, limits, earlier, draft.parts)
+            <= work.left(items, limits, earlier, []) - work.per_frame(limits)
+      }
     }
 
     invariant every done in earlier { precede_the_rest(done.parts, cutters, heads, items) }
@@ -117,10 +132,6 @@ pub fn fill_frame(
     invariant every part in draft.parts {
       is_stuck(part, cutters, heads, items, limits, draft.room())
     }
-
-    invariant draft.parts.is_empty()
-      or work.left(items, limits, earlier, draft.parts)
-        <= work.left(items, limits, earlier, []) - work.per_frame(limits)
 
     // Each pass adds a part, and the work that there was at the start limits how many there can be.
     invariant draft.parts.size
@@ -150,6 +161,7 @@ fn next_part(
   proved require agree(cutters, heads, items, limits) and heads.has(index)
   proved require heads.need(index) <= room <= limits.max_payload
   claim agree(cutters, heads, items, limits) and same_items(old cutters, cutters)
+  claim heads.streams == old heads.streams
   claim result.item == cutters[index].item and result.start == (old cutters)[index].start
   claim result.end == cutters[index].start and result.size() <= room
   claim sequence.is_well_cut(items, limits, result)

@@ -45,9 +45,12 @@ pub spec fn suit_a_frame(items: [Item], limits: Limits, parts: [Part]) -> Bool {
 }
 
 pub spec fn is_sound(format: Format, items: [Item], draft: Draft) -> Bool {
-  draft.format == format
-    and draft.parts.size > 0
-    and suit_a_frame(items, limits_of(format), draft.parts)
+  draft.format == format and suit_a_frame(items, limits_of(format), draft.parts)
+}
+
+// It's for a new frame, and has a first part that can't be made longer.
+pub spec fn starts_afresh(items: [Item], limits: Limits, draft: Draft) -> Bool {
+  draft.used == 0 and draft.parts.size > 0 and is_full_length(items, limits, draft.parts[0])
 }
 
 pub spec fn comes_before(items: [Item], earlier: [Part], later: [Part]) -> Bool {
@@ -69,11 +72,23 @@ pub spec fn weight_of(drafts: [Draft], item: Int) -> Int {
   drafts.sum(draft => weight_in(draft.parts, item))
 }
 
-// Each part starts where its item's parts in the earlier frames left off.
-pub spec fn follow_on(drafts: [Draft]) -> Bool {
+// Each part starts where its item's parts in the earlier frames left off, counting those of the
+// past, which are a queue's earlier takes.
+pub spec fn follow_on(past: [Draft], drafts: [Draft]) -> Bool {
   every at, draft in drafts {
-    every part in draft.parts { part.start == weight_of(drafts[..at], part.item) }
+    every part in draft.parts {
+      part.start == weight_of(past, part.item) + weight_of(drafts[..at], part.item)
+    }
   }
+}
+
+// No part goes beyond the weight of its item. If they're in order too, they leave no holes.
+pub spec fn leave_no_holes(drafts: [Draft]) -> Bool {
+  every draft in drafts { end_within(draft.parts, drafts) }
+}
+
+pub spec fn end_within(parts: [Part], drafts: [Draft]) -> Bool {
+  every part in parts { max(part.end, 1) <= weight_of(drafts, part.item) }
 }
 
 // Each item that can fit is there in full.
@@ -86,5 +101,17 @@ pub spec fn carry_all(items: [Item], limits: Limits, drafts: [Draft]) -> Bool {
 pub spec fn keep_the_rules(format: Format, items: [Item], drafts: [Draft]) -> Bool {
   (every draft in drafts { is_sound(format, items, draft) })
     and are_in_order(items, drafts)
-    and carry_all(items, limits_of(format), drafts)
+    and leave_no_holes(drafts)
+}
+
+// The drafts keep the rules if this one comes next.
+pub proof fn one_more(format: Format, items: [Item], drafts: [Draft], next: Draft) {
+  require keep_the_rules(format, items, drafts), is_sound(format, items, next)
+  require every draft in drafts { comes_before(items, draft.parts, next.parts) }
+  require every part in next.parts { part.start == weight_of(drafts, part.item) }
+  claim keep_the_rules(format, items, drafts + [next])
+
+  prove every part in next.parts {
+    max(part.end - part.start, 1) <= weight_in(next.parts, part.item)
+  }
 }

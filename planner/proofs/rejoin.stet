@@ -39,6 +39,46 @@ spec fn is_joined(before: [Draft], after: [Draft], place: Place, part: Part) -> 
   }
 }
 
+// Nothing has changed but where some parts start.
+spec fn have_same_shape(before: [Draft], after: [Draft]) -> Bool {
+  before.size == after.size and every index, draft in after {
+    draft.used == before[index].used
+      and draft.parts.size == before[index].parts.size
+      and every at, each in draft.parts {
+        each.item == before[index].parts[at].item and each.end == before[index].parts[at].end
+      }
+  }
+}
+
+// Turned round and put after the past, the settled drafts keep the rules that the first ones did.
+proof fn keep_the_rules_in_turn(
+  format: Format,
+  items: [Item],
+  past: [Draft],
+  drafts: [Draft],
+  backward: [Draft],
+  settled: [Draft],
+) {
+  require sequence.keep_the_rules(format, items, past + drafts),
+    are_settled(format, items, backward)
+  require identical(settled, backward.reversed())
+  require every waiting in past { precede_all(items, waiting.parts, backward) }
+  require every done in backward { sequence.end_within(done.parts, past + drafts) }
+  require every item: Size { weight_of(settled, item) == weight_of(drafts, item) }
+  claim sequence.keep_the_rules(format, items, past + settled)
+
+  prove every at, draft in past { identical(draft, (past + drafts)[at]) }
+  prove every at, draft in settled { identical(draft, backward[backward.size - 1 - at]) }
+  prove sequence.are_in_order(items, past) and sequence.are_in_order(items, settled)
+  prove every draft in past {
+    every later in settled { comes_before(items, draft.parts, later.parts) }
+  }
+
+  prove every item: Size {
+    weight_of(past + settled, item) == weight_of(past + drafts, item)
+  }
+}
+
 proof fn leaves_room(format: Format, parts: [Part], at: Int) {
   require 0 <= at < parts.size
   claim space_for(format, parts[..at]) + rules.padded_size(format, parts[at].size())

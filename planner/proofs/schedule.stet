@@ -2,7 +2,7 @@
 part of schedule
 
 // The heads are up to date, and each unfinished item's cutter can go on.
-spec fn agree(cutters: [Cutter], heads: Heads, items: [Item], limits: Limits) -> Bool {
+pub spec fn agree(cutters: [Cutter], heads: Heads, items: [Item], limits: Limits) -> Bool {
   heads.is_sound()
     and cutters.size == heads.streams.size
     and cutter.are_in_order(cutters, items, limits)
@@ -10,12 +10,12 @@ spec fn agree(cutters: [Cutter], heads: Heads, items: [Item], limits: Limits) ->
     and every at, each in cutters { heads.is_up_to_date(at, each, items, limits) }
 }
 
-spec fn same_items(before: [Cutter], after: [Cutter]) -> Bool {
+pub spec fn same_items(before: [Cutter], after: [Cutter]) -> Bool {
   before.size == after.size and every at in 0..after.size { before[at].item == after[at].item }
 }
 
 // The weight that has been cut from an item.
-spec fn progress(cutters: [Cutter], heads: Heads, items: [Item], at: Int) -> Int {
+pub spec fn progress(cutters: [Cutter], heads: Heads, items: [Item], at: Int) -> Int {
   if not (0 <= at < cutters.size == heads.finished.size and cutters[at].item < items.size) {
     return 0
   }
@@ -24,7 +24,12 @@ spec fn progress(cutters: [Cutter], heads: Heads, items: [Item], at: Int) -> Int
 }
 
 // The parts may be sent before all that's yet to be cut.
-spec fn precede_the_rest(parts: [Part], cutters: [Cutter], heads: Heads, items: [Item]) -> Bool {
+pub spec fn precede_the_rest(
+  parts: [Part],
+  cutters: [Cutter],
+  heads: Heads,
+  items: [Item],
+) -> Bool {
   cutters.size == heads.finished.size and every at, each in cutters {
     heads.finished[at] or all_precede(items, parts, each.item, each.start)
   }
