@@ -12,14 +12,15 @@ must be proved
 
 import ./planner/backlog { Backlog }
 import ./planner/cutter { Cutter, Limits, limits_of }
-import ./planner/draft { Draft }
+import ./planner/draft { Draft, carry_the_same }
 import ./planner/outcome
 import ./planner/past { Past }
 import ./planner/rejoin
 import ./planner/schedule
-import ./rules
+import ./planner/sequence
+import ./rules { Traffic }
 
-part queue
+part queue, planner/proofs/queue
 
 pub type PositiveSize = Size where it >= 1
 

@@ -57,6 +57,32 @@ pub proof fn a_frame_has_no_holes() {
   claim not rules.are_back_to_back(tight, [Piece { ..first, offset: 1 }], 0)
 }
 
+pub proof fn a_topped_up_frame_starts_at_the_next_aligned_offset() {
+  spec (aligned, first) = (Format { ..tight, alignment: 4 }, span(1, 0, 0))
+  claim rules.are_back_to_back(aligned, [Piece { ..first, offset: 4 }], 4)
+  claim rules.are_back_to_back(aligned, [Piece { ..first, offset: 8 }], 5)
+  claim not rules.are_back_to_back(aligned, [Piece { ..first, offset: 4 }], 5)
+  claim not rules.are_back_to_back(aligned, [Piece { ..first, offset: 8 }], 4)
+}
+
+spec fn traffic(is_first_accepted: Bool, sent: [Piece]) -> rules.Traffic {
+  rules.Traffic { items: two_items, accepted: [is_first_accepted, true], sent }
+}
+
+pub proof fn what_is_not_handed_out_is_waiting() {
+  spec begun = traffic(true, [span(0, 0, 4)])
+  claim begun.sends_bytes_once() and begun.bytes_to_go(0) == 6
+  claim begun.is_waiting(0) and begun.is_waiting(1)
+  claim not traffic(true, [span(0, 0, 10)]).is_waiting(0) and not traffic(false, []).is_waiting(0)
+  claim not traffic(true, [span(0, 0, 11)]).sends_bytes_once()
+  claim not traffic(false, [span(0, 0, 10)]).sends_bytes_once()
+}
+
+pub proof fn only_a_refused_item_can_be_passed() {
+  claim traffic(false, [span(1, 0, 0)]).passes_no_waiting_item()
+  claim not traffic(true, [span(1, 0, 0)]).passes_no_waiting_item()
+}
+
 pub proof fn misfits_are_listed_exactly() {
   spec items = [Item { size: 11 }, Item { size: 10 }, Item { size: 12 }]
   spec (first, last) =

@@ -3,13 +3,34 @@ part of framefill
 
 // Items that are waiting to be sent in frames of one format.
 pub type Queue {
-  format: Format,
+  pub readonly format: Format,
   backlog: Backlog,
   next_number: Size = 0,
   bytes_left: Int = 0,
   past: ProofOnly<Past>,
+  sent: ProofOnly<List<Piece>> = proof_only([]),
 }
-  claim @backlog.tracks(@past) and @past.format == @format and @past.items.size == @next_number
+  claim @past.format == @format and @past.items.size == @next_number
+  claim is_consistent(@backlog, @past, @sent)
+  claim @bytes_left == traffic_of(@past, @sent).waiting_bytes() and @bytes_left >= 0
+
+// All that has gone in and come out. The claims on `add` and `take` say how each changes it.
+internal spec fn Queue.traffic(self) -> Traffic { traffic_of(@past, @sent) }
+
+// However its adds and takes were mixed, all of a queue's takes together keep the rules.
+pub proof fn every_queue_keeps_the_rules(queue: Queue) {
+  spec traffic = queue.traffic()
+  claim traffic.sends_bytes_once()
+  claim rules.keeps_streams_in_order(traffic.items, traffic.sent)
+    and traffic.passes_no_waiting_item()
+  claim every piece in traffic.sent {
+    rules.is_legal_span(traffic.items, piece.item, piece.start, piece.end)
+  }
+
+  claim rules.has_fewest_small_fragments(queue.format, traffic.items, traffic.sent)
+
+  traffic_keeps_the_rules(queue.backlog, queue.past, queue.sent)
+}
 
 // The frames of one take.
 pub data Batch {
@@ -27,6 +48,10 @@ pub Overfull is Shown {
 }
 
 pub fn Queue.new(format: Format) -> Queue {
+  claim result.format == format
+    and result.traffic().items.size == 0
+    and result.traffic().sent.size == 0
+
   Queue {
     format,
     backlog: Backlog(),
@@ -35,24 +60,61 @@ pub fn Queue.new(format: Format) -> Queue {
 }
 
 // How many items are unfinished, including any that have been sent in part.
-pub fn Queue.waiting_items(self) -> Size { @backlog.unfinished() }
+pub fn Queue.waiting_items(self) -> Size {
+  claim result == @traffic().waiting_items()
+
+  proof traffic_keeps_the_rules(@backlog, @past, @sent)
+  @backlog.unfinished()
+}
 
 // How many of their bytes are still to go.
-pub fn Queue.waiting_bytes(self) -> Int { @bytes_left }
+pub fn Queue.waiting_bytes(self) -> Int {
+  claim result == @traffic().waiting_bytes()
+
+  @bytes_left
+}
 
 // Returns the item's number, which its pieces will name. Items are numbered from 0 in the order
 // that they're offered, so one that's refused uses up a number too. It doesn't hold up its stream.
 pub fn Queue.add(edit self, item: Item) -> ignorable Size fails PackError {
+  spec before = (old self).traffic()
+  spec is_numbered = before.items.size < Size.largest()
+  claim never panics
+  claim terminates
+  claim @format == old @format and @traffic().sent == before.sent
+  claim if is_numbered {
+    identical(@traffic().items, before.items + [item])
+      and @traffic().accepted == before.accepted + [succeeds]
+  } else {
+    fails :too_large and identical(self, old self)
+  }
+
+  claim if is_numbered {
+    if rules.has_point_past_end(item) {
+      fails :point_past_end(refused) and refused == before.items.size
+    } else if not rules.can_fit(@format, item) {
+      fails :never_fit([misfit])
+        and misfit.item == before.items.size
+        and rules.can_never_fit(@format, @traffic().items, misfit)
+    } else if before.waiting_bytes() + item.size > Int.max_value() {
+      fails :too_large
+    } else {
+      succeeds and result == before.items.size
+    }
+  }
+
   number = @next_number
   if number == Size.largest() { fail :too_large }
   @next_number += 1
-  proof backlog.offer_changes_nothing(@backlog, @past, item)
+  proof offer_adds_no_bytes(@backlog, @past, @sent, item)
   @past = proof_only(@past.offering(item))
 
   if item.has_point_past_end() { fail :point_past_end(number) }
+  proof cutter.limits_match(@format, item)
   added = Cutter(number, item, Limits.of(@format)) catch misfit { fail :never_fit([misfit]) }
   if item.size > most_bytes - @bytes_left { fail :too_large }
 
+  proof accepting_adds_its_bytes(@backlog, @past, @sent, number)
   @backlog.add(added, @past)
   @past = proof_only(@past.accepting(number))
   @bytes_left += item.size
@@ -69,20 +131,72 @@ pub fn Queue.take(
   used: Size? = none,
   will_top_up: Bool = false,
 ) -> Batch fails Overfull {
+  spec before = (old self).traffic()
+  claim never panics
+  claim terminates
+  claim fails == ((used else 0) > @format.capacity)
+  claim if fails { identical(self, old self) }
+  claim @format == old @format
+    and identical(@traffic().items, before.items)
+    and @traffic().accepted == before.accepted
+  claim if succeeds { @traffic().sent == before.sent + rules.as_sent(result.plan) }
+  claim if succeeds {
+    rules.has_sound_batch(@format, used, result) and rules.has_no_empty_frame(result.plan)
+  }
+
+  claim if succeeds and result.is_topped_up {
+    every piece in result.plan.frames[0].pieces { piece.offset >= (used else 0) }
+  }
+
+  claim if succeeds { rules.new_frames(result) <= most_frames }
+  claim if succeeds and rules.new_frames(result) < most_frames and @traffic().waiting_items() > 0 {
+    (rules.new_frames(result) + 1) * @format.capacity
+        + @format.capacity
+        - (used else @format.capacity)
+      > Int.max_value()
+  }
+
   capacity = @format.capacity
   if used is some(bytes) and bytes > capacity { fail Overfull { used: bytes, capacity } }
 
   // Past the last aligned offset, not even an empty piece has a place.
   open = if used is some(bytes) and bytes <= @format.usable_size() { used } else { none }
-  var drafts = @backlog.take(@format, @past, most_frames, open, will_top_up)
+  drafts = @backlog.take(@format, @past, most_frames, open, will_top_up)
   @past = proof_only(@past.after(drafts))
   @backlog.trim(@past)
 
-  is_topped_up = open is not none and not drafts[0].parts.is_empty()
-  if open is not none and not is_topped_up { drafts.remove(0) }
+  batch = lay_out(proof_only(@format), drafts, open)
+  proof take_counts_its_bytes(@backlog, old @past, @sent, drafts, batch.plan)
+  @sent = proof_only(@sent + rules.as_sent(batch.plan))
+  @bytes_left -= batch.plan.usage.payload
+  proof traffic_keeps_the_rules(@backlog, @past, @sent)
+  proof if batch.is_topped_up {
+    spares_used_bytes(@format, batch.plan.frames[0].pieces, used else 0)
+  }
 
-  frames = drafts.map(draft => draft.lay_out())
-  usage = total_usage(frames)
-  @bytes_left -= usage.payload
-  Batch { plan: Plan { frames, usage }, is_topped_up }
+  batch
+}
+
+// Leaves out the draft for a partly filled frame, if that got no piece.
+fn lay_out(format: ProofOnly<Format>, drafts: [Draft], used: Size?) -> Batch {
+  proved require backlog.make_a_take(format, drafts, used)
+  claim rules.has_sound_batch(format, used, result) and rules.has_no_empty_frame(result.plan)
+  claim rules.new_frames(result) == drafts.size - Int(used is not none)
+  claim carry_the_same(rules.as_sent(result.plan), outcome.parts_of(drafts))
+  claim result.plan.usage.payload
+    == rules.as_sent(result.plan).sum(piece => piece.end - piece.start)
+
+  is_topped_up = used is not none and not drafts[0].parts.is_empty()
+  first = Int(used is not none and not is_topped_up)
+  frames = drafts[first..].map(draft => draft.lay_out())
+
+  prove every at, frame in frames {
+    rules.is_sound_frame(format, frame, if at == 0 and is_topped_up { used else 0 } else { 0 })
+  }
+
+  proof outcome.same_in_a_row(frames, drafts[first..])
+  prove outcome.parts_of(drafts[first..]) == outcome.parts_of(drafts)
+  proof outcome.bytes_add_up(frames[Int(is_topped_up)..], format.capacity)
+  proof payloads_add_up(frames)
+  Batch { plan: Plan { usage: total_usage(frames), frames }, is_topped_up }
 }

@@ -1,6 +1,6 @@
 // The terms that the claims are stated in. They're never compiled, and they call none of the
 // planner's code, so that a slip there can't change what the claims mean.
-import ./framefill { Format, Frame, Item, Misfit, PackError, Piece, Plan, Usage }
+import ./framefill { Batch, Format, Frame, Item, Misfit, PackError, Piece, Plan, Usage }
 
 // The least padding that takes a piece with this payload to a multiple of the alignment.
 pub spec fn padding_after(format: Format, payload: Int) -> Int {
@@ -103,15 +103,29 @@ pub spec fn keeps_streams_in_order(items: [Item], pieces: [Piece]) -> Bool {
   }
 }
 
-// No frame overflows or has a hole, and the bytes of each frame and of the whole plan are counted
-// correctly.
-pub spec fn has_sound_frames(format: Format, plan: Plan) -> Bool {
-  (every frame in plan.frames {
-    pieces_fit(format, frame.pieces, format.capacity)
-      and are_back_to_back(format, frame.pieces, 0)
-      and is_accounted_for(format, frame, 0)
-  }) and is_total_of(plan.usage, plan.frames)
+// The frame doesn't overflow or have a hole, and its bytes are counted correctly.
+pub spec fn is_sound_frame(format: Format, frame: Frame, used: Int) -> Bool {
+  pieces_fit(format, frame.pieces, format.capacity)
+    and are_back_to_back(format, frame.pieces, used)
+    and is_accounted_for(format, frame, used)
 }
+
+// Each frame is sound, and the bytes of the whole plan are counted correctly.
+pub spec fn has_sound_frames(format: Format, plan: Plan) -> Bool {
+  (every frame in plan.frames { is_sound_frame(format, frame, 0) })
+    and is_total_of(plan.usage, plan.frames)
+}
+
+// The same for a take, whose first frame may come after the bytes that were said to be used.
+pub spec fn has_sound_batch(format: Format, used: Size?, batch: Batch) -> Bool {
+  (if batch.is_topped_up { used is not none and batch.plan.frames.size > 0 })
+    and (every at, frame in batch.plan.frames {
+      is_sound_frame(format, frame, if at == 0 and batch.is_topped_up { used else 0 } else { 0 })
+    })
+    and is_total_of(batch.plan.usage, batch.plan.frames)
+}
+
+pub spec fn new_frames(batch: Batch) -> Int { batch.plan.frames.size - Int(batch.is_topped_up) }
 
 pub spec fn is_total_of(usage: Usage, frames: [Frame]) -> Bool {
   usage.payload == frames.sum(frame => frame.usage.payload)
@@ -241,5 +255,45 @@ pub spec fn is_justified(format: Format, items: [Item], error: PackError) -> Boo
     :point_past_end(index) =>
       index < items.size and has_point_past_end(items[index]) and has_valid_points(items[..index])
     :too_large => most_frames(format, items) * format.capacity > Int.max_value()
+  }
+}
+
+// Every item that a queue has been offered, whether each was accepted, and the pieces of all its
+// takes in order.
+pub spec data Traffic { items: List<Item>, accepted: List<Bool>, sent: List<Piece> }
+
+pub spec fn Traffic.is_accepted(self, index: Int) -> Bool {
+  0 <= index < @items.size == @accepted.size and @accepted[index]
+}
+
+// An empty item waits until it has had its one piece.
+pub spec fn Traffic.is_waiting(self, index: Int) -> Bool {
+  @is_accepted(index) and (not is_sent(@sent, index) or @bytes_to_go(index) > 0)
+}
+
+pub spec fn Traffic.bytes_to_go(self, index: Int) -> Int {
+  if @is_accepted(index) { @items[index].size - bytes_sent(@sent, index) } else { 0 }
+}
+
+pub spec fn Traffic.waiting_items(self) -> Int {
+  range_list(0, @items.size).count(index => @is_waiting(index))
+}
+
+pub spec fn Traffic.waiting_bytes(self) -> Int {
+  range_list(0, @items.size).sum(index => @bytes_to_go(index))
+}
+
+// Only accepted items are sent, and their bytes go at most once and in order.
+pub spec fn Traffic.sends_bytes_once(self) -> Bool {
+  follow_on(@items, @sent)
+    and every piece in @sent { @is_accepted(piece.item) and @bytes_to_go(piece.item) >= 0 }
+}
+
+// No item has been started while an earlier one of its stream is still waiting.
+pub spec fn Traffic.passes_no_waiting_item(self) -> Bool {
+  every later, item in @items {
+    every index in 0..later {
+      if @is_waiting(index) and @items[index].stream == item.stream { not is_sent(@sent, later) }
+    }
   }
 }

@@ -46,7 +46,7 @@ spec fn carry_on(past: Past, drafts: [Draft], used: Size?) -> Bool {
 }
 
 // An item has a part among the drafts just if it has some weight there.
-proof fn has_weight(drafts: [Draft], item: Int) {
+pub proof fn has_weight(drafts: [Draft], item: Int) {
   claim weight_of(drafts, item) >= 0
   claim (weight_of(drafts, item) == 0) == every draft in drafts {
     every part in draft.parts { part.item != item }

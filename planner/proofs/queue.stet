@@ -1,0 +1,139 @@
+// The lemmas behind the claims in queue.stet. They turn what the backlog knows about drafts into
+// facts about the pieces that were handed out.
+part of framefill
+
+spec fn traffic_of(past: Past, sent: [Piece]) -> Traffic {
+  Traffic { items: past.items, accepted: past.accepted, sent }
+}
+
+spec fn is_consistent(slots: Backlog, past: Past, sent: [Piece]) -> Bool {
+  slots.tracks(past) and carry_the_same(sent, outcome.parts_of(past.drafts))
+}
+
+proof fn traffic_keeps_the_rules(slots: Backlog, past: Past, sent: [Piece]) {
+  require is_consistent(slots, past, sent)
+
+  spec traffic = traffic_of(past, sent)
+  claim traffic.sends_bytes_once()
+  claim rules.keeps_streams_in_order(past.items, sent) and traffic.passes_no_waiting_item()
+  claim every piece in sent {
+    rules.is_legal_span(past.items, piece.item, piece.start, piece.end)
+  }
+
+  claim rules.has_fewest_small_fragments(past.format, past.items, sent)
+  claim traffic.waiting_items() == slots.heads.unfinished and traffic.waiting_bytes() >= 0
+
+  outcome.keeps_them_so_far(past.format, past.items, past.drafts, sent)
+  backlog.knows_what_waits(slots, past)
+  prove every index in 0..past.items.size {
+    traffic.is_waiting(index) == past.is_waiting(index) and traffic.bytes_to_go(index) >= 0
+  }
+
+  prove every piece in sent {
+    rules.is_sent(sent, piece.item) and traffic.is_accepted(piece.item)
+  }
+
+  count_same(
+    range_list(0, past.items.size),
+    index => traffic.is_waiting(index),
+    index => past.is_waiting(index),
+  )
+}
+
+proof fn offer_adds_no_bytes(slots: Backlog, past: Past, sent: [Piece], item: Item) {
+  require is_consistent(slots, past, sent)
+  claim is_consistent(slots, past.offering(item), sent)
+  claim traffic_of(past.offering(item), sent).waiting_bytes()
+    == traffic_of(past, sent).waiting_bytes()
+
+  backlog.offer_changes_nothing(slots, past, item)
+  (before, now) = (traffic_of(past, sent), traffic_of(past.offering(item), sent))
+  sum_same(
+    range_list(0, past.items.size),
+    index => before.bytes_to_go(index),
+    index => now.bytes_to_go(index),
+  )
+}
+
+proof fn accepting_adds_its_bytes(slots: Backlog, past: Past, sent: [Piece], number: Int) {
+  require is_consistent(slots, past, sent), 0 <= number < past.items.size, not past.accepted[number]
+
+  spec before = traffic_of(past, sent)
+  spec now = traffic_of(past.accepting(number), sent)
+  claim now.waiting_bytes() == before.waiting_bytes() + past.items[number].size
+
+  traffic_keeps_the_rules(slots, past, sent)
+  prove every piece in sent { piece.item != number }
+  prove rules.bytes_sent(sent, number) == 0
+  sum_differs_at(
+    range_list(0, past.items.size),
+    number,
+    index => before.bytes_to_go(index),
+    index => now.bytes_to_go(index),
+  )
+}
+
+proof fn take_counts_its_bytes(
+  slots: Backlog,
+  past: Past,
+  sent: [Piece],
+  drafts: [Draft],
+  plan: Plan,
+) {
+  spec pieces = rules.as_sent(plan)
+
+  require slots.tracks(past.after(drafts)), carry_the_same(sent, outcome.parts_of(past.drafts))
+  require carry_the_same(pieces, outcome.parts_of(drafts))
+
+  spec now = traffic_of(past.after(drafts), sent + pieces)
+  claim is_consistent(slots, past.after(drafts), sent + pieces)
+  claim now.waiting_bytes() >= 0
+  claim now.waiting_bytes()
+    == traffic_of(past, sent).waiting_bytes() - pieces.sum(piece => piece.end - piece.start)
+
+  prove outcome.parts_of(past.drafts + drafts)
+    == outcome.parts_of(past.drafts) + outcome.parts_of(drafts)
+  traffic_keeps_the_rules(slots, past.after(drafts), sent + pieces)
+  prove every at, piece in pieces { piece == (sent + pieces)[sent.size + at] }
+  pieces_lessen_the_bytes(traffic_of(past, sent), pieces)
+}
+
+proof fn pieces_lessen_the_bytes(before: Traffic, pieces: [Piece]) {
+  require every piece in pieces { before.is_accepted(piece.item) }
+
+  spec now = Traffic { ..before, sent: before.sent + pieces }
+  claim now.waiting_bytes() == before.waiting_bytes() - pieces.sum(piece => piece.end - piece.start)
+
+  if pieces.last() is some(last) {
+    earlier = pieces[..pieces.size - 1]
+    pieces_lessen_the_bytes(before, earlier)
+    between = Traffic { ..before, sent: before.sent + earlier }
+    prove now.sent == between.sent + [last]
+    sum_differs_at(
+      range_list(0, before.items.size),
+      last.item,
+      index => between.bytes_to_go(index),
+      index => now.bytes_to_go(index),
+    )
+  }
+}
+
+proof fn payloads_add_up(frames: [Frame]) {
+  require every frame in frames {
+    frame.usage.payload == frame.pieces.sum(piece => piece.end - piece.start)
+  }
+
+  claim frames.sum(frame => frame.usage.payload)
+    == outcome.pieces_of(frames).sum(piece => piece.end - piece.start)
+
+  if frames.size > 0 { payloads_add_up(frames[..frames.size - 1]) }
+}
+
+proof fn spares_used_bytes(format: Format, pieces: [Piece], used: Int) {
+  require rules.are_back_to_back(format, pieces, used)
+  claim every piece in pieces { piece.offset >= used }
+
+  prove every at in 0..pieces.size {
+    pieces[..at].sum(earlier => rules.padded_size(format, earlier.end - earlier.start)) >= 0
+  }
+}
