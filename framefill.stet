@@ -85,7 +85,7 @@ pub data Piece {
 // How many bytes of payload the piece carries.
 pub fn Piece.size(self) -> Size { @end - @start }
 
-const most_bytes = Int.max_value()
+internal const most_bytes = Int.max_value()
 
 // What the bytes of a frame, or of a whole plan, are spent on. Each is counted in one field.
 pub data Usage { payload: Int, headers: Int, padding: Int, unused: Int }

@@ -1,5 +1,5 @@
 // The items that are waiting in a queue.
-import ../framefill { Format, Item }
+import ../framefill { Format, Item, most_bytes }
 import ./cutter { Cutter, Limits }
 import ./draft { Draft }
 import ./heads { Heads }
@@ -78,7 +78,7 @@ pub spec fn make_a_take(format: Format, drafts: [Draft], used: Size?) -> Bool {
         } else {
           0
         })
-      <= Int.max_value()
+      <= most_bytes
 }
 
 // Fills the frames of one take. If some bytes are used, the first draft tops up their frame, and
@@ -97,14 +97,14 @@ pub fn Backlog.take(
   claim result.size - Int(used is not none) <= most_frames
   claim result.size - Int(used is not none) == most_frames
     or @heads.unfinished == 0
-    or (result.size + 1) * format.capacity - (used else 0) > Int.max_value()
+    or (result.size + 1) * format.capacity - (used else 0) > most_bytes
 
-  wanted = min(most_frames, Int.max_value() / format.capacity)
+  wanted = min(most_frames, most_bytes / format.capacity)
   var drafts = List<Draft>(), allowed = wanted
   if used is some(bytes) {
     drafts.push(@fill_frame(format, past, bytes))
     if not drafts[0].parts.is_empty() {
-      allowed = min(wanted, (Int.max_value() - (format.capacity - bytes)) / format.capacity)
+      allowed = min(wanted, (most_bytes - (format.capacity - bytes)) / format.capacity)
     }
   }
 

@@ -13,14 +13,19 @@ cat > src/main.stet <<'END'
 must not panic
 must terminate
 
-import local/framefill { Format, Item, pack, pack_what_fits }
+import local/framefill { Format, Item, Queue, pack, pack_what_fits }
 
 fn main() -> u8 {
   format = Format { capacity: 100, header_size: 8 }
   items = [Item { size: Env.args().size, splits: :anywhere }]
   plan = pack(format, items) catch _ { return 1 }
   (other, _) = pack_what_fits(format, items) catch _ { return 1 }
-  if plan.usage.overhead() == other.usage.overhead() { 0 } else { 1 }
+  if plan.usage.overhead() != other.usage.overhead() { return 1 }
+
+  var queue = Queue(format)
+  for item in items { _ = queue.add(item) catch _ { return 1 } }
+  batch = queue.take(1, used: Env.args().size, will_top_up: true) catch _ { return 1 }
+  if batch.is_topped_up and queue.waiting_items() <= queue.waiting_bytes() { 0 } else { 1 }
 }
 END
 
