@@ -1,5 +1,5 @@
 # framefill
-A Stet package that plans how to pack messages into packets, or records into pages, when items may be split but every piece costs a header. You give it sizes, streams and split points. It returns the frames and their pieces, and you write the bytes.
+A Stet package that plans how to pack messages into packets, or records into pages, when items may be split but every piece costs a header. You give it sizes, streams and split points. It returns the frames and their pieces, and you write the bytes. Pack a list at once, or use a [queue](#packing-items-as-they-arrive) for items that arrive over time.
 
 Add it to your project with `stet add PATH_TO_THIS_FOLDER local/framefill`, and then:
 
@@ -63,10 +63,89 @@ Both fail with `:point_past_end(item)` if an item lists a point beyond its size,
 
 It looks ahead in each item, so a cut never leads to more small fragments than the item's split points force. One stream gets the fewest frames possible without small fragments, if its items can be sent that way. For several streams that problem is NP-hard, and the plan may not have the fewest. It can help to list a large item that can be split after the others, so that it fills their gaps.
 
-A million mixed items take under a second and about 300 MB. Time and memory grow with the number of pieces too, by about 240 bytes for each frame of one piece, so limit a size that comes from outside before you pack it.
+A million mixed items take under a second and about 300 MB. Time and memory grow with the number of pieces too, by about 240 bytes for each frame of one piece, so limit a size that comes from outside before you pack it, or take its frames from a queue.
+
+## Packing items as they arrive
+A `Queue` is made for one format. Add items to it and take frames from it, in any order. This sender may send only two packets at a time:
+
+```stet
+import local/framefill { Format, Item, Queue }
+
+fn send_some(edit queue: Queue) {
+  for frame in queue.take(2).plan.frames {
+    pieces = frame.pieces.map(piece => "item {piece.item}, bytes {piece.start}..{piece.end}")
+    Console.print("packet: {pieces.join("; ")}")
+  }
+
+  Console.print("{queue.waiting_items()} unfinished, {queue.waiting_bytes()} bytes to go")
+}
+
+fn main() {
+  var queue = Queue(Format { capacity: 100, header_size: 10 })
+  queue.add(Item { size: 250, stream: 1, splits: :anywhere })
+  send_some(edit queue)
+
+  queue.add(Item { size: 20, stream: 1 })
+  queue.add(Item { size: 5, stream: 2 })
+  send_some(edit queue)
+}
+```
+```text
+packet: item 0, bytes 0..90
+packet: item 0, bytes 90..180
+1 unfinished, 70 bytes to go
+packet: item 0, bytes 180..250; item 2, bytes 0..5
+packet: item 1, bytes 0..20
+0 unfinished, 0 bytes to go
+```
+`add` returns the item's number, which its pieces name, so keep its bytes under that number until a piece ends it. Items are numbered from 0 in the order offered, refused ones included. `add` fails with `:point_past_end` or `:never_fit` as `pack` does, and with `:too_large` if the waiting bytes would be more than an Int can count. A refusal doesn't hold up its stream.
+
+`take(n)` fills up to n new frames from all that's waiting, by steps 1 to 3 above, and the rest waits, even part of an item. It gives fewer only if nothing is left, or if more would have too many bytes to count. Step 4 only undoes a split if both fragments are in that take. Adding everything and then calling `take(Size.largest())` gives the plan that `pack` does.
+
+This log writes each record at once, and appends to its last page:
+
+```stet
+import local/framefill { Format, Item, Queue }
+
+const format = Format { capacity: 100, header_size: 10 }
+
+type Journal { queue: Queue, pages: Size = 0, used: Size? = none }
+
+fn Journal.append(edit self, size: Size) {
+  @queue.add(Item { size, splits: :anywhere })
+  batch = @queue.take(Size.largest(), used: @used, will_top_up: true)
+  for at, frame in batch.plan.frames {
+    if at > 0 or not batch.is_topped_up { @pages += 1 }
+    for piece in frame.pieces {
+      bytes = "{piece.start}..{piece.end}"
+      Console.print("page {@pages}, offset {piece.offset}: record {piece.item}, bytes {bytes}")
+    }
+
+    @used = format.capacity - frame.usage.unused
+  }
+}
+
+fn main() {
+  var journal = Journal { queue: Queue(format) }
+  for size in [50, 50, 50] { journal.append(size) }
+}
+```
+```text
+page 1, offset 0: record 0, bytes 0..50
+page 1, offset 60: record 1, bytes 0..30
+page 2, offset 0: record 1, bytes 30..50
+page 2, offset 30: record 2, bytes 0..50
+```
+- **`used`** is how many bytes are already used in a partly filled frame. That frame is filled first, and doesn't count toward the limit. It starts with the earliest unfinished item if a piece of that may go there, and the rest is filled as any gap is. More than the capacity fails with `Overfull`, and changes nothing.
+- **`is_topped_up`** says whether the first frame returned is that one. It isn't returned if it gets no piece. Its pieces start at the first aligned offset at or after the used bytes, the bytes skipped count as padding, and its counts leave out the used bytes.
+- **`will_top_up`** says that you mean to top up the last frame later. The take then undoes no split, which saves that room. If you always do both, one stream takes no more frames than it would at once.
+
+Top up only the last frame that you were given. The queue doesn't know which frame you mean, and pieces in an earlier one could be read before those that they follow.
+
+A queue's memory follows what's waiting, at about 200 bytes for an item, plus its listed points. A million adds and a million takes of one frame take about half a second. Now and then a call rebuilds the queue's tables, when they're full or mostly finished. That takes time in proportion to the backlog, up to about 0.1 s for a million items, but averages out to a little for each item.
 
 ## What's proved
-These hold for both functions and for every input. The claims are in framefill.stet, and their terms are in rules.stet. Nothing is left to a check at run time.
+These hold for `pack` and `pack_what_fits`, for every input. The claims are in framefill.stet, and their terms are in rules.stet. Nothing is left to a check at run time.
 - A call never panics, and it ends. Your own program can say `must not panic` and `must terminate`.
 - Each item is either covered exactly once and in order, or is reported and not sent at all.
 - Of the items that are sent, none overtakes another of its stream.
@@ -79,13 +158,26 @@ These hold for both functions and for every input. The claims are in framefill.s
 - Otherwise, every item that can never fit is listed, once each and in order, with a stretch that shows why. No other item is listed, and `pack` fails with that list whenever it isn't empty.
 - The only other failure is `:too_large`, and only if a plan with as many frames as that bound allows would have more bytes than an Int can count. So it never happens with up to 2^40 items, 2^40 bytes in all and frames of up to 2^20 bytes.
 
-**Where the proofs stop.** They don't cover running out of memory, or how long a call takes. They're about the plan, and not about the code of yours that writes it out.
+These hold for a queue, however you mix adds and takes. The claims are in queue.stet.
+- No call panics, and each one ends.
+- Every byte of an accepted item has been handed out exactly once and in order, or is counted as waiting. The count of unfinished items is right too, and a refused item is never sent.
+- Over all the takes together, no item overtakes another of its stream, or starts while an earlier one is waiting. Every piece starts and ends at a permitted point or an end, and no other way to cut an item would give it fewer small fragments.
+- Items are numbered in the order offered. One is refused just if it has a point past its end, can never fit, or would make the waiting bytes too many, and is given the first of those reasons that applies. That holds until 2^56 items have used up the numbers, when the rest are refused as too large.
+- No frame is empty or overflows, its pieces are aligned and back to back, and its counts and the take's are right. A topped-up frame's pieces start at the first aligned offset at or after the used bytes, and never touch those.
+- A take is refused just if more than the capacity is used, and then it changes nothing.
+- No take gives more new frames than you asked for. It gives fewer only if nothing is left, or if one more, with the rest of any partly filled frame, would make too many bytes to count.
+
+**Where the proofs stop.** They don't cover running out of memory, or how long a call takes. They're about the plan, and not about the code of yours that writes it out, or that says how many bytes are used.
 
 **Only tested:**
 - Which piece goes where, in steps 1 to 4 of "How it chooses", and so that gaps are filled at all. Plans are compared with those of a plain model that tries every byte.
 - That one stream gets the fewest frames, which is compared with an exhaustive search.
 - That `:too_large` comes only when the actual plan is too large, and not whenever that bound would allow it.
 - That a misfit names the *first* stretch that's too long, the text of each failure, and what `Piece.size` and `Usage.overhead` return.
-- That a million items can be packed, in shapes that would expose quadratic time.
+- That a million items can be packed, or passed through a queue, in shapes that would expose quadratic time.
+- Which piece goes where in a take, that a partly filled frame is filled at all, and which splits are undone. Random mixes of adds and takes are compared with the model.
+- That one plain take gives the plan that `pack` does, and that one stream that's always topped up takes no more frames.
+- That a partly filled frame which isn't returned doesn't count toward a take's bytes.
+- That a queue lets go of finished items. The figures for its memory were measured by hand.
 
-If you change the planner, start from planner/cuts.stet, which says which cuts are right, and planner/sequence.stet, which says what the schedule has to keep true.
+If you change the planner, start from planner/cuts.stet, which says which cuts are right, and planner/sequence.stet, which says what the schedule has to keep true. planner/backlog.stet keeps a queue's waiting items.
