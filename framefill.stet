@@ -256,12 +256,9 @@ fn total_usage(frames: [Frame]) -> Usage {
 
   var payload = 0, headers = 0, padding = 0, unused = 0
   for done, frame in frames {
-    invariant payload >= 0 and headers >= 0 and padding >= 0 and unused >= 0
     invariant payload + headers + padding + unused
       == frames[..done].sum(each => rules.bytes_in(each.usage))
 
-    prove frames[..done + 1].sum(each => rules.bytes_in(each.usage))
-      <= frames.sum(each => rules.bytes_in(each.usage))
     payload += frame.usage.payload
     headers += frame.usage.headers
     padding += frame.usage.padding

@@ -110,7 +110,6 @@ pub fn Queue.add(edit self, item: Item) -> ignorable Size fails PackError {
   @past = proof_only(@past.offering(item))
 
   if item.has_point_past_end() { fail :point_past_end(number) }
-  proof cutter.limits_match(@format, item)
   added = Cutter(number, item, Limits.of(@format)) catch misfit { fail :never_fit([misfit]) }
   if item.size > most_bytes - @bytes_left { fail :too_large }
 

@@ -39,13 +39,8 @@ pub fn Backlog.add(edit self, take added: Cutter, past: ProofOnly<Past>) {
   proof has_weight(past.drafts, added.item)
   prove is_current(added, past)
   if @heads.is_full() { @rebuild(past) }
-  spec before = @cutters
   @push(added, past)
-  prove every index in 0..past.items.size {
-    if cutter.has_one_for(before, index) { cutter.has_one_for(@cutters, index) }
-  }
 
-  prove @cutters[before.size].item == past.items.size - 1
   prove account_for(@cutters, past.accepting(past.items.size - 1))
 }
 
@@ -57,8 +52,6 @@ fn Backlog.push(edit self, take added: Cutter, past: ProofOnly<Past>) {
 
   @heads.push(added, edit @latest)
   @cutters.push(added)
-  prove every at, each in @cutters { @heads.is_up_to_date(at, each, past.items, past.limits()) }
-  prove schedule.agree(@cutters, @heads, past.items, past.limits())
 }
 
 // They're the drafts of one take, and an Int can count the bytes of those that aren't empty.
@@ -146,15 +139,12 @@ fn Backlog.fill_frames(
   claim identical(drafts[..old drafts.size], old drafts)
 
   while drafts.size < count and @heads.unfinished > 0 {
+    // To the slots, the drafts so far are already part of the past.
     invariant @tracks(past.after(drafts))
     invariant carry_on(past, drafts, used)
-    invariant old drafts.size <= drafts.size <= count
-      and identical(drafts[..old drafts.size], old drafts)
     decreases count - drafts.size
 
-    spec before = drafts
     drafts.push(@fill_frame(format, proof_only(past.after(drafts)), 0))
-    prove identical(past.after(before).after([drafts[before.size]]), past.after(drafts))
   }
 }
 
@@ -177,7 +167,6 @@ fn Backlog.fill_frame(edit self, format: Format, past: ProofOnly<Past>, used: Si
     used,
   )
   proof sequence.one_more(format, past.items, past.drafts, filled)
-  prove @agrees_with(past.after([filled]))
   prove every index in 0..past.items.size {
     if cutter.has_one_for(old @cutters, index) {
       cutter.has_one_for(@cutters, index)
@@ -208,9 +197,6 @@ fn undo_splits(
   joined =
     rejoin.undo_needless_splits(format, proof_only(past.items), proof_only(past.drafts), drafts)
   proof joining_changes_nothing(backlog, past, old drafts, joined)
-  prove every at, draft in joined {
-    identical(draft, (past.drafts + joined)[past.drafts.size + at])
-  }
 
   joined
 }

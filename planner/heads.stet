@@ -110,13 +110,7 @@ pub fn Heads.new(cutters: [Cutter], items: ProofOnly<[Item]>, limits: Limits) ->
   var heads = Heads.with_slots(cutters.size), latest = Map<Int, Size>()
   heads.next_in_stream.reserve(cutters.size)
   for index, cutter in cutters {
-    invariant heads.is_sound()
-      and heads.slots() >= cutters.size
-      and are_latest(latest, heads.streams)
     invariant heads.streams.size == index
-    invariant every done in 0..index {
-      heads.streams[done] == cutters[done].stream and not heads.finished[done]
-    }
 
     invariant every done in 0..index { heads.is_up_to_date(done, cutters[done], items, limits) }
 

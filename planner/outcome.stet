@@ -82,8 +82,6 @@ pub proof fn keeps_them_so_far(format: Format, items: [Item], drafts: [Draft], p
     weight_is_bytes(items, limits, pieces[..at], parts[..at], piece.item)
   }
 
-  prove rules.follow_on(items, pieces)
-
   prove every index, item in items {
     every points: List<Size> {
       if rules.is_way_to_cut(format, item, points) {

@@ -108,10 +108,10 @@ pub fn fill_frame(
   var draft = Draft(format, used), next = heads.first_for(draft.room())
   while next is some(index) {
     invariant agree(cutters, heads, items, limits) and same_items(old cutters, cutters)
+
+    // The parts so far are well cut and in order.
     invariant draft.format == format and sequence.suit_a_frame(items, limits, draft.parts)
     invariant if next is some(chosen) { heads.has(chosen) and heads.need(chosen) <= draft.room() }
-    invariant heads.streams == old heads.streams and draft.used == used
-    invariant every part in draft.parts { cutter.has_one_for(old cutters, part.item) }
     invariant if used == 0 and old heads.unfinished > 0 {
       if draft.parts.is_empty() {
         next is not none and draft.room() == limits.max_payload
@@ -139,7 +139,6 @@ pub fn fill_frame(
     decreases Size.largest() - draft.parts.size
 
     prove every part in draft.parts { part.item != cutters[index].item }
-    prove weight_in(draft.parts, cutters[index].item) == 0
     part = next_part(items, limits, edit cutters, edit heads, index, draft.room())
     proof work.part_lessens_it(items, limits, earlier, draft.parts, part)
     draft.add(part)

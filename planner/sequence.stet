@@ -110,8 +110,4 @@ pub proof fn one_more(format: Format, items: [Item], drafts: [Draft], next: Draf
   require every draft in drafts { comes_before(items, draft.parts, next.parts) }
   require every part in next.parts { part.start == weight_of(drafts, part.item) }
   claim keep_the_rules(format, items, drafts + [next])
-
-  prove every part in next.parts {
-    max(part.end - part.start, 1) <= weight_in(next.parts, part.item)
-  }
 }

@@ -51,12 +51,6 @@ pub proof fn has_weight(drafts: [Draft], item: Int) {
   claim (weight_of(drafts, item) == 0) == every draft in drafts {
     every part in draft.parts { part.item != item }
   }
-
-  prove every draft in drafts {
-    sequence.weight_in(draft.parts, item) >= 0
-      and (sequence.weight_in(draft.parts, item) == 0)
-        == every part in draft.parts { part.item != item }
-  }
 }
 
 pub proof fn offer_changes_nothing(backlog: Backlog, before: Past, item: Item) {
@@ -65,13 +59,9 @@ pub proof fn offer_changes_nothing(backlog: Backlog, before: Past, item: Item) {
 
   now = before.offering(item)
   past.offer_changes_nothing(before, item)
-  prove every at, each in backlog.cutters {
-    backlog.heads.is_up_to_date(at, each, now.items, now.limits())
-  }
 
   prove schedule.agree(backlog.cutters, backlog.heads, now.items, now.limits())
   prove backlog.agrees_with(now)
-  prove account_for(backlog.cutters, now)
 }
 
 // Undoing splits changes no item's weight, so the slots are still right.
@@ -95,11 +85,9 @@ proof fn joining_changes_nothing(backlog: Backlog, start: Past, filled: [Draft],
       }
     }
   } by {
-    prove max(part.end, 1) <= weight_of(before.drafts, part.item)
     has_weight(before.drafts, part.item)
   }
 
-  prove backlog.agrees_with(now)
   prove account_for(backlog.cutters, now)
 }
 

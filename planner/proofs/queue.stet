@@ -28,16 +28,6 @@ proof fn traffic_keeps_the_rules(slots: Backlog, past: Past, sent: [Piece]) {
   prove every index in 0..past.items.size {
     traffic.is_waiting(index) == past.is_waiting(index) and traffic.bytes_to_go(index) >= 0
   }
-
-  prove every piece in sent {
-    rules.is_sent(sent, piece.item) and traffic.is_accepted(piece.item)
-  }
-
-  count_same(
-    range_list(0, past.items.size),
-    index => traffic.is_waiting(index),
-    index => past.is_waiting(index),
-  )
 }
 
 proof fn offer_adds_no_bytes(slots: Backlog, past: Past, sent: [Piece], item: Item) {
@@ -63,8 +53,6 @@ proof fn accepting_adds_its_bytes(slots: Backlog, past: Past, sent: [Piece], num
   claim now.waiting_bytes() == before.waiting_bytes() + past.items[number].size
 
   traffic_keeps_the_rules(slots, past, sent)
-  prove every piece in sent { piece.item != number }
-  prove rules.bytes_sent(sent, number) == 0
   sum_differs_at(
     range_list(0, past.items.size),
     number,
@@ -91,10 +79,7 @@ proof fn take_counts_its_bytes(
   claim now.waiting_bytes()
     == traffic_of(past, sent).waiting_bytes() - pieces.sum(piece => piece.end - piece.start)
 
-  prove outcome.parts_of(past.drafts + drafts)
-    == outcome.parts_of(past.drafts) + outcome.parts_of(drafts)
   traffic_keeps_the_rules(slots, past.after(drafts), sent + pieces)
-  prove every at, piece in pieces { piece == (sent + pieces)[sent.size + at] }
   pieces_lessen_the_bytes(traffic_of(past, sent), pieces)
 }
 
@@ -108,7 +93,6 @@ proof fn pieces_lessen_the_bytes(before: Traffic, pieces: [Piece]) {
     earlier = pieces[..pieces.size - 1]
     pieces_lessen_the_bytes(before, earlier)
     between = Traffic { ..before, sent: before.sent + earlier }
-    prove now.sent == between.sent + [last]
     sum_differs_at(
       range_list(0, before.items.size),
       last.item,
@@ -132,8 +116,4 @@ proof fn payloads_add_up(frames: [Frame]) {
 proof fn spares_used_bytes(format: Format, pieces: [Piece], used: Int) {
   require rules.are_back_to_back(format, pieces, used)
   claim every piece in pieces { piece.offset >= used }
-
-  prove every at in 0..pieces.size {
-    pieces[..at].sum(earlier => rules.padded_size(format, earlier.end - earlier.start)) >= 0
-  }
 }

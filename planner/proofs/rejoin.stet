@@ -67,9 +67,6 @@ proof fn keep_the_rules_in_turn(
   require every item: Size { weight_of(settled, item) == weight_of(drafts, item) }
   claim sequence.keep_the_rules(format, items, past + settled)
 
-  prove every at, draft in past { identical(draft, (past + drafts)[at]) }
-  prove every at, draft in settled { identical(draft, backward[backward.size - 1 - at]) }
-  prove sequence.are_in_order(items, past) and sequence.are_in_order(items, settled)
   prove every draft in past {
     every later in settled { comes_before(items, draft.parts, later.parts) }
   }
