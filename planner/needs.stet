@@ -55,6 +55,17 @@ pub fn Needs.remove(edit self, index: Size) {
   @set_leaf(index, absent)
 }
 
+// Doubles the row. The new items are absent.
+pub fn Needs.grow(edit self) {
+  spec before = (old self).row()
+  claim @row().size > before.size
+  claim every index, need in @row() { need == (before.get(index) else absent) }
+
+  var longer = Needs(@size() + 1)
+  for index in 0..@size() { longer.set_leaf(index, @get(index)) }
+  self = longer
+}
+
 // The first item that's present and needs no more than this room.
 pub fn Needs.first_within(self, room: Size) -> Size? {
   claim if result is some(index) {

@@ -22,3 +22,15 @@ test "it finds what a search from the start would" (changes: List<Change>, room:
 test "an absent item isn't found in any room" {
   expect Needs(each(0, 1, 2)).first_within(Size.largest()) is none
 }
+
+test "a row that grows keeps its needs, and its new items are absent" {
+  var needs = Needs(1)
+  for index in 0..20 {
+    if index == needs.size() { needs.grow() }
+    expect needs.get(index) == absent
+    needs.put(index, 100 - index)
+    for earlier in 0..=index { expect needs.first_within(100 - earlier) == earlier }
+  }
+
+  expect needs.size() == 32
+}
