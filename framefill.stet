@@ -65,6 +65,8 @@ pub data Item {
   // Any number that names its stream. A stream's items are sent in the order that they were given.
   stream: Int = 0,
   splits: Splits = :nowhere,
+  // It goes ahead of the ordinary items of other streams, once it's next in its own.
+  is_urgent: Bool = false,
 }
 
 fn Item.has_point_past_end(self) -> Bool {

@@ -2,13 +2,16 @@
 import ../framefill { Item }
 import ./cutter { Cutter, Limits, largest_size }
 import ./needs { Needs, absent }
+import ./urgent { Urgent }
 
 // The first unfinished item of each stream, by its cutter's index. No other item can be chosen,
-// which is what keeps each stream in order.
+// even if it's urgent, which is what keeps each stream in order.
 pub type Heads {
   // The room that each needs for all that it has left, and for its shortest piece.
   whole: Needs,
   partial: Needs,
+  // The urgent items are in here too. It's made for the first one, so that others don't pay for it.
+  urgent: Urgent?,
   next_in_stream: List<Size?>,
   pub readonly streams: ProofOnly<List<Int>>,
   pub readonly finished: List<Bool>,
@@ -93,6 +96,7 @@ pub fn Heads.with_slots(slots: Size) -> Heads {
   Heads {
     whole: Needs(slots),
     partial: Needs(slots),
+    urgent: none,
     next_in_stream: [],
     streams: proof_only([]),
     finished: [],
@@ -147,6 +151,11 @@ pub fn Heads.push(edit self, cutter: Cutter, edit latest: Map<Int, Size>) {
     is_next = @finished[previous]
   }
 
+  if cutter.is_urgent {
+    if @urgent is none { @urgent = Urgent() }
+    if edit @urgent is some(urgent) { urgent.push(index) }
+  }
+
   if is_next { @set_needs(index, cutter) }
   @next_in_stream.push(none)
   @streams = proof_only(@streams + [cutter.stream])
@@ -154,6 +163,7 @@ pub fn Heads.push(edit self, cutter: Cutter, edit latest: Map<Int, Size>) {
   @unfinished += 1
 }
 
+// The earliest urgent item that may be sent, or else the earliest item.
 fn Heads.earliest(self) -> Size? {
   proved require @is_sound()
   claim if result is some(index) {
@@ -162,7 +172,7 @@ fn Heads.earliest(self) -> Size? {
     every is_finished in @finished { is_finished }
   }
 
-  @whole.first_within(largest_size)
+  @urgent?.earliest() else @whole.first_within(largest_size)
 }
 
 // The item that starts a frame. In a new frame that's always the earliest, but a partly filled one
@@ -179,13 +189,14 @@ pub fn Heads.first_for(self, room: Int) -> Size? {
   if min(@whole.get(index), @partial.get(index)) <= room { index } else { @best_for(room) }
 }
 
-// Finishing an item costs no extra header, so that comes before splitting one.
+// The urgent items get the first offer. Within each kind, finishing an item costs no extra header,
+// so that comes before splitting one.
 pub fn Heads.best_for(self, room: Int) -> Size? {
   proved require @is_sound() and room <= largest_size
   claim if result is some(index) { @has(index) and @need(index) <= room }
 
   if room < 0 { return none }
-  @whole.first_within(room) else @partial.first_within(room)
+  @urgent?.best_for(room) else @whole.first_within(room) else @partial.first_within(room)
 }
 
 // Notes what an item needs now that a piece has been cut from it.
@@ -230,6 +241,7 @@ pub fn Heads.finish(
   if @next_in_stream[index] is some(next) { @set_needs(next, cutters[next]) }
   @whole.remove(index)
   @partial.remove(index)
+  if edit @urgent is some(urgent) { urgent.remove(index) }
   @finished[index] = true
   @unfinished -= 1
 }
@@ -239,4 +251,5 @@ fn Heads.set_needs(edit self, index: Size, cutter: Cutter) {
 
   @whole.put(index, cutter.rest())
   @partial.put(index, cutter.least_room)
+  if edit @urgent is some(urgent) { urgent.put(index, cutter.rest(), cutter.least_room) }
 }

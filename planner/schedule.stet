@@ -1,7 +1,8 @@
 // Decides which piece goes next.
 //
 // Each frame starts with the earliest item that isn't finished, so a large item isn't held up by a
-// flow of small ones. The gap after it goes to whichever streams can use it.
+// flow of small ones. The gap after it goes to whichever streams can use it. In both choices,
+// urgent items come first.
 import ../framefill { Format, Item }
 import ../rules
 import ./cuts

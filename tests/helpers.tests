@@ -1,10 +1,25 @@
-import framefill { Plan, Queue }
+import framefill { Format, Item, Plan, Queue }
 
 // Writes each piece as "item:start..end", with a bar between frames.
 pub fn sketch(plan: Plan) -> Text {
   plan.frames
     .map(frame => frame.pieces.map(piece => "{piece.item}:{piece.start}..{piece.end}").join(" "))
     .join(" | ")
+}
+
+// The same, with each piece as "item:start..end@offset".
+pub fn sketch_with_offsets(plan: Plan) -> Text {
+  frames = plan.frames.map(frame => {
+    frame.pieces.map(piece => "{piece.item}:{piece.start}..{piece.end}@{piece.offset}").join(" ")
+  })
+
+  frames.join(" | ")
+}
+
+pub fn queue_of(format: Format, items: [Item]) -> Queue {
+  var queue = Queue(format)
+  for item in items { queue.add(item) }
+  queue
 }
 
 // The items and the bytes that are waiting.

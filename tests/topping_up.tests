@@ -1,22 +1,12 @@
 import framefill { Batch, Format, Item, Overfull, Queue, Usage, pack }
-import ./helpers { waiting }
+import ./helpers { queue_of, sketch_with_offsets, waiting }
 
 const format = Format { capacity: 100, header_size: 10 }
 const all = Size.largest()
 
-fn queue_of(layout: Format, items: [Item]) -> Queue {
-  var queue = Queue(layout)
-  for item in items { queue.add(item) }
-  queue
-}
-
-// Writes each piece as "item:start..end@offset", and marks a frame that was topped up with a plus.
+// Marks a frame that was topped up with a plus.
 fn sketch(batch: Batch) -> Text {
-  frames = batch.plan.frames.map(frame => {
-    frame.pieces.map(piece => "{piece.item}:{piece.start}..{piece.end}@{piece.offset}").join(" ")
-  })
-
-  (if batch.is_topped_up { "+" } else { "" }) + frames.join(" | ")
+  (if batch.is_topped_up { "+" } else { "" }) + sketch_with_offsets(batch.plan)
 }
 
 test "a partly filled frame is filled first, from its first aligned offset" {
