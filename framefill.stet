@@ -200,6 +200,7 @@ fn prepare(format: Format, items: [Item]) -> (List<Cutter>, List<Misfit>) fails 
 
   limits = Limits.of(format)
   var cutters = List<Cutter>(), misfits = List<Misfit>()
+  cutters.reserve(items.size)
   for index, item in items {
     invariant every made in cutters {
       made.item < index and made.start == 0 and made.suits(items, limits)
@@ -238,7 +239,7 @@ fn plan_frames(
     error is :too_large and rules.is_justified(format, items, error)
   }
 
-  filled = schedule.fill_frames(format, proof_only(items), cutters) else fail :too_large
+  filled = schedule.fill_frames(format, items, cutters) else fail :too_large
   drafts = rejoin.undo_needless_splits(format, proof_only(items), proof_only([]), filled)
   frames = drafts.map(draft => draft.lay_out())
 

@@ -114,7 +114,7 @@ pub fn Queue.add(edit self, item: Item) -> ignorable Size fails PackError {
   if item.size > most_bytes - @bytes_left { fail :too_large }
 
   proof accepting_adds_its_bytes(@backlog, @past, @sent, number)
-  @backlog.add(added, @past)
+  @backlog.add(added, item.is_urgent, @past)
   @past = proof_only(@past.accepting(number))
   @bytes_left += item.size
   number

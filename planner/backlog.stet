@@ -26,7 +26,7 @@ pub fn Backlog.new(slots: Size = 0) -> Backlog {
 pub fn Backlog.unfinished(self) -> Size { @heads.unfinished }
 
 // Accepts the item that was offered last.
-pub fn Backlog.add(edit self, take added: Cutter, past: ProofOnly<Past>) {
+pub fn Backlog.add(edit self, take added: Cutter, is_urgent: Bool, past: ProofOnly<Past>) {
   proved require @tracks(past)
     and added.item == past.items.size - 1
     and not past.accepted[added.item]
@@ -39,18 +39,18 @@ pub fn Backlog.add(edit self, take added: Cutter, past: ProofOnly<Past>) {
   proof has_weight(past.drafts, added.item)
   prove is_current(added, past)
   if @heads.is_full() { @rebuild(past) }
-  @push(added, past)
+  @push(added, is_urgent, past)
 
   prove account_for(@cutters, past.accepting(past.items.size - 1))
 }
 
-fn Backlog.push(edit self, take added: Cutter, past: ProofOnly<Past>) {
+fn Backlog.push(edit self, take added: Cutter, is_urgent: Bool, past: ProofOnly<Past>) {
   proved require @agrees_with(past) and @cutters.size < @heads.slots()
   proved require is_current(added, past) and every each in @cutters { each.item < added.item }
   claim @agrees_with(past) and identical(@cutters, old @cutters + [added])
   claim @heads.slots() == (old @heads).slots()
 
-  @heads.push(added, edit @latest)
+  @heads.push(added, is_urgent, edit @latest)
   @cutters.push(added)
 }
 
@@ -235,7 +235,7 @@ fn Backlog.rebuild(edit self, past: ProofOnly<Past>) {
       prove is_current(each, past)
       prove heads.finished[..at].count(is_finished => not is_finished) <= heads.unfinished
       spec before = @cutters
-      @push(each, past)
+      @push(each, heads.is_urgent(at), past)
       prove @cutters[before.size].item == was.cutters[at].item
     }
   }

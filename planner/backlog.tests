@@ -4,7 +4,7 @@ const format = Format { capacity: 100, header_size: 10 }
 spec fn any_past() -> Past { Past { format, items: [], accepted: [], drafts: [] } }
 
 fn Backlog.add_item(edit self, number: Size, item: Item) {
-  @add(Cutter(number, item, Limits.of(format)), proof_only(any_past()))
+  @add(Cutter(number, item, Limits.of(format)), item.is_urgent, proof_only(any_past()))
 }
 
 fn Backlog.send_frame(edit self) {

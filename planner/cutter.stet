@@ -81,7 +81,6 @@ fn Points.shortest_piece(
 pub type Cutter {
   pub readonly item: Size,
   pub readonly stream: Int,
-  pub readonly is_urgent: Bool,
   size: Size,
   pub readonly start: Size,
   points: Points,
@@ -153,15 +152,7 @@ pub fn Cutter.new(index: Size, item: Item, limits: Limits) -> Cutter fails Misfi
   }
 
   least_room = points.shortest_piece(proof_only(item), limits, 0, item.size)
-  Cutter {
-    item: index,
-    stream: item.stream,
-    is_urgent: item.is_urgent,
-    size: item.size,
-    start: 0,
-    points,
-    least_room,
-  }
+  Cutter { item: index, stream: item.stream, size: item.size, start: 0, points, least_room }
 }
 
 pub fn Cutter.rest(self) -> Size { @size - @start }

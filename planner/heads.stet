@@ -104,7 +104,7 @@ pub fn Heads.with_slots(slots: Size) -> Heads {
   }
 }
 
-pub fn Heads.new(cutters: [Cutter], items: ProofOnly<[Item]>, limits: Limits) -> Heads {
+pub fn Heads.new(cutters: [Cutter], items: [Item], limits: Limits) -> Heads {
   proved require every cutter in cutters { cutter.suits(items, limits) }
   claim result.is_sound()
   claim every at, cutter in cutters { result.is_up_to_date(at, cutter, items, limits) }
@@ -113,12 +113,13 @@ pub fn Heads.new(cutters: [Cutter], items: ProofOnly<[Item]>, limits: Limits) ->
 
   var heads = Heads.with_slots(cutters.size), latest = Map<Int, Size>()
   heads.next_in_stream.reserve(cutters.size)
+  heads.finished.reserve(cutters.size)
   for index, cutter in cutters {
     invariant heads.streams.size == index
 
     invariant every done in 0..index { heads.is_up_to_date(done, cutters[done], items, limits) }
 
-    heads.push(cutter, edit latest)
+    heads.push(cutter, items[cutter.item].is_urgent, edit latest)
   }
 
   heads
@@ -130,9 +131,11 @@ pub fn Heads.is_full(self) -> Bool {
   @finished.size == @whole.size()
 }
 
+pub fn Heads.is_urgent(self, index: Size) -> Bool { @urgent is some(urgent) and urgent.has(index) }
+
 // Adds an item after all the others. `latest` has the last item of each stream, and is kept by the
 // caller, since it's of no use once there are no more to add.
-pub fn Heads.push(edit self, cutter: Cutter, edit latest: Map<Int, Size>) {
+pub fn Heads.push(edit self, cutter: Cutter, is_urgent: Bool, edit latest: Map<Int, Size>) {
   proved require @is_sound() and @finished.size < @slots() and are_latest(latest, @streams)
   claim @is_sound() and @slots() == (old self).slots() and are_latest(latest, @streams)
   claim @streams == old @streams + [cutter.stream] and @finished == old @finished + [false]
@@ -151,7 +154,7 @@ pub fn Heads.push(edit self, cutter: Cutter, edit latest: Map<Int, Size>) {
     is_next = @finished[previous]
   }
 
-  if cutter.is_urgent {
+  if is_urgent {
     if @urgent is none { @urgent = Urgent() }
     if edit @urgent is some(urgent) { urgent.push(index) }
   }

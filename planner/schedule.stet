@@ -15,11 +15,7 @@ import ./work
 part proofs/schedule
 
 // Returns none as soon as the frames have more bytes in all than an Int can count.
-pub fn fill_frames(
-  format: Format,
-  items: ProofOnly<[Item]>,
-  take cutters: List<Cutter>,
-) -> List<Draft>? {
+pub fn fill_frames(format: Format, items: [Item], take cutters: List<Cutter>) -> List<Draft>? {
   proved require are_ready(cutters, items, limits_of(format))
   claim if result is some(drafts) {
     drafts.size <= rules.most_frames(format, items)
@@ -54,7 +50,9 @@ pub fn fill_frames(
     decreases most_countable - drafts.size
 
     spec before = drafts
-    drafts.push(fill_frame(format, items, limits, proof_only(drafts), edit cutters, edit heads))
+    drafts.push(
+      fill_frame(format, proof_only(items), limits, proof_only(drafts), edit cutters, edit heads)
+    )
     proof sequence.one_more(format, items, before, drafts[before.size])
     proof work.closing_keeps_it(items, limits, before, drafts[before.size])
     proof work.bounds_the_frames(format, items, drafts.size)

@@ -1,5 +1,8 @@
 // A second copy of what the urgent items need, so that they can be searched apart from the others.
 // It has places for just those items, so its cost doesn't depend on how many others are waiting.
+//
+// Its edits aren't inlined, since that slows their callers even when nothing is urgent.
+import hint
 import ./needs { Needs, absent }
 
 // An item's place in the rows is the place of its index in the list.
@@ -9,6 +12,7 @@ pub fn Urgent.new() -> Urgent { Urgent { indexes: [], whole: Needs(1), partial: 
 
 // Adds an item after all the others. It's absent until its needs are put.
 pub fn Urgent.push(edit self, index: Size) {
+  hint.no_inline()
   if @indexes.size == @whole.size() { @whole.grow() }
   if @indexes.size == @partial.size() { @partial.grow() }
   @indexes.push(index)
@@ -16,6 +20,7 @@ pub fn Urgent.push(edit self, index: Size) {
 
 // Does nothing if the item is ordinary.
 pub fn Urgent.put(edit self, index: Size, whole: Size, partial: Size) {
+  hint.no_inline()
   place = @place_of(index) else return
   @whole.put(place, whole)
   @partial.put(place, partial)
@@ -23,10 +28,13 @@ pub fn Urgent.put(edit self, index: Size, whole: Size, partial: Size) {
 
 // Does nothing if the item is ordinary.
 pub fn Urgent.remove(edit self, index: Size) {
+  hint.no_inline()
   place = @place_of(index) else return
   @whole.remove(place)
   @partial.remove(place)
 }
+
+pub fn Urgent.has(self, index: Size) -> Bool { @place_of(index) is not none }
 
 fn Urgent.place_of(self, index: Size) -> Size? {
   place = @indexes.partition_point(each => each < index)
