@@ -1,6 +1,6 @@
 import framefill { Format, Item, pack_what_fits }
 import ./model { Span }
-import ./workloads { wide_workload, workload }
+import ./workloads { wide_workload, with_urgent_items, workload }
 
 fn expect_same_as_model(format: Format, items: [Item]) {
   (plan, misfits) = pack_what_fits(format, items)
@@ -26,6 +26,14 @@ test "random workloads get the model's plan" {
   set_time_limit(120s)
   for seed in 0..20_000 {
     work = workload(seed)
+    expect_same_as_model(work.format, work.items)
+  }
+}
+
+test "so do those with urgent items" {
+  set_time_limit(120s)
+  for seed in 0..10_000 {
+    work = with_urgent_items(workload(seed), u64(seed))
     expect_same_as_model(work.format, work.items)
   }
 }

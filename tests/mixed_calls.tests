@@ -3,7 +3,7 @@ import framefill { Format, Frame, Item, Overfull, Piece, Queue, Usage, pack }
 import random
 import ./helpers { waiting }
 import ./model { Sheet, Span }
-import ./workloads { Workload, wide_workload, workload }
+import ./workloads { Workload, wide_workload, with_urgent_items, workload }
 
 // Several workloads' items in one format, so that the queue grows and shrinks a few times.
 fn long_workload(seed: Int) -> Workload {
@@ -78,6 +78,25 @@ test "any mix of adds and takes gets the model's frames and counts" {
 test "so does one with larger frames, headers and steps" (seed: u64, calls: u64) {
   set_time_limit(120s)
   expect_same_as_model(wide_workload(seed), calls)
+}
+
+test "so does one with urgent items" {
+  set_time_limit(120s)
+  for seed in 0..2000 {
+    var work = with_urgent_items(long_workload(seed), u64(seed))
+
+    // With many streams, fewer of the urgent items wait behind their own.
+    if seed % 2 == 0 {
+      for number, edit item in work.items { item.stream += 3 * (number % 7) }
+    }
+
+    expect_same_as_model(work, u64(seed))
+  }
+}
+
+test "so does one with urgent items in larger frames" (seed: u64, calls: u64) {
+  set_time_limit(120s)
+  expect_same_as_model(with_urgent_items(wide_workload(seed), seed), calls)
 }
 
 // It needs no model: the pages are put together as a log would, and read back.

@@ -100,19 +100,26 @@ fn longest_fitting(format: Format, items: [Item], frame: Sheet, rest: Span) -> S
     .last_where(span => fits(format, frame, span))
 }
 
-fn next_span(format: Format, items: [Item], frame: Sheet, waiting: [Span]) -> Span? {
-  earliest = try waiting.first()
-  if frame.spans.is_empty() and longest_fitting(format, items, frame, earliest) is some(span) {
-    return span
-  }
+// The earliest of these that can finish in the gap, or else the earliest that can be split there.
+fn fill_gap(format: Format, items: [Item], frame: Sheet, offered: [Span]) -> Span? {
+  if offered.first_where(rest => fits(format, frame, rest)) is some(rest) { return rest }
+  offered.filter_map(rest => longest_fitting(format, items, frame, rest)).first()
+}
 
+fn next_span(format: Format, items: [Item], frame: Sheet, waiting: [Span]) -> Span? {
   heads = waiting.filter(rest => {
     stream = items[rest.item].stream
     not waiting.any(other => other.item < rest.item and items[other.item].stream == stream)
   })
 
-  if heads.first_where(rest => fits(format, frame, rest)) is some(rest) { return rest }
-  heads.filter_map(rest => longest_fitting(format, items, frame, rest)).first()
+  urgent = heads.filter(rest => items[rest.item].is_urgent)
+  ordinary = heads.filter(rest => not items[rest.item].is_urgent)
+  earliest = try (urgent.first() else waiting.first())
+  if frame.spans.is_empty() and longest_fitting(format, items, frame, earliest) is some(span) {
+    return span
+  }
+
+  fill_gap(format, items, frame, urgent) else fill_gap(format, items, frame, ordinary)
 }
 
 // Joins a fragment to its item's next one if that one's frame has room, and says whether it did.

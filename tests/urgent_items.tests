@@ -1,5 +1,6 @@
-import framefill { Format, Item, Misfit, Queue, pack }
+import framefill { Format, Item, Misfit, Queue, pack, pack_what_fits }
 import ./helpers { queue_of, sketch, sketch_with_offsets, waiting }
+import ./workloads { with_urgent_items, workload }
 
 const format = Format { capacity: 100, header_size: 10 }
 const all = Size.largest()
@@ -104,4 +105,47 @@ test "until then, it hurries nothing and holds up no other urgent item" {
 test "an ordinary item isn't hurried by an urgent one before it in its stream" {
   items = [whole(90, 1), urgent(whole(90, 2)), whole(90, 2)]
   expect sketch(pack(format, items)) == "1:0..90 | 0:0..90 | 2:0..90"
+}
+
+test "with any marks, one plain take gives pack's plan, and the same items are left out" {
+  for seed in 0..5000 {
+    work = with_urgent_items(workload(seed), u64(seed))
+    var queue = Queue(work.format), misfits = List<Misfit>()
+    for item in work.items {
+      _ = queue.add(item) catch :never_fit(refused) { misfits.extend(refused) }
+    }
+
+    expect (queue.take(all).plan, misfits) == pack_what_fits(work.format, work.items)
+    expect misfits == pack_what_fits(work.format, workload(seed).items).1
+  }
+}
+
+test "marks change nothing in one stream, or if every item has one" {
+  for seed in 0..3000 {
+    plain = workload(seed)
+    marked = with_urgent_items(plain, u64(seed))
+    expect pack_what_fits(plain.format, marked.items.map(item => Item { ..item, stream: 0 }))
+      == pack_what_fits(plain.format, plain.items.map(item => Item { ..item, stream: 0 }))
+    expect pack_what_fits(plain.format, plain.items.map(urgent))
+      == pack_what_fits(plain.format, plain.items)
+  }
+}
+
+// The frame in which each of the first items finishes, unless it's left out.
+fn last_frames(layout: Format, items: [Item], count: Size) -> List<Int?> {
+  (plan, _) = pack_what_fits(layout, items)
+  List.filled_by(count, index => {
+    plan.frames.find_last_where(frame => frame.pieces.any(piece => piece.item == index))
+  })
+}
+
+// It needs no model. The ordinary items are listed first, where they'd do the most harm.
+test "ordinary items of other streams never make an urgent item finish later" {
+  for seed in 0..5000 {
+    work = workload(seed)
+    pressing = work.items.map(urgent)
+    others = workload(seed + 5000).items.map(item => Item { ..item, stream: -1 - item.stream })
+    expect last_frames(work.format, others + pressing, others.size + pressing.size)[others.size..]
+      == last_frames(work.format, pressing, pressing.size)
+  }
 }

@@ -36,6 +36,16 @@ pub fn wide_workload(seed: u64) -> Workload {
   Workload { format, items }
 }
 
+// The same work, with a few, most or all of its items marked.
+pub fn with_urgent_items(work: Workload, seed: u64) -> Workload {
+  var rng = random.new(~seed)
+  in_five = 1 + rng.below(5)
+  Workload {
+    ..work,
+    items: work.items.map(item => Item { ..item, is_urgent: rng.below(5) < in_five }),
+  }
+}
+
 fn random_item(edit rng: random.Rng) -> Item {
   size = rng.below(if rng.below(2) == 0 { 12 } else { 45 })
   splits = random_splits(edit rng, size, largest_step: 9, most_points: 13)
