@@ -17,7 +17,7 @@ import local/framefill { Format, Item, Queue, pack, pack_what_fits }
 
 fn main() -> u8 {
   format = Format { capacity: 100, header_size: 8 }
-  items = [Item { size: Env.args().size, splits: :anywhere }]
+  items = [Item { size: Env.args().size, splits: :anywhere }, Item { size: 1, is_urgent: true }]
   plan = pack(format, items) catch _ { return 1 }
   (other, _) = pack_what_fits(format, items) catch _ { return 1 }
   if plan.usage.overhead() != other.usage.overhead() { return 1 }

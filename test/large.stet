@@ -45,4 +45,13 @@ fn main() {
   run("many points, small frames", packet, every_byte)
   run("many points, large frames", Format { capacity: count, header_size: 16 }, every_byte)
   run("one enormous frame", Format { capacity: 1 << 40, header_size: 16 }, messages(16))
+
+  var marked = messages(count)
+  for index, edit item in marked { item.is_urgent = index % 2 == 1 }
+  run("half are urgent", packet, marked)
+  run("no urgent item fits any gap", packet, List.filled_by(count, stream => Item {
+    size: 700,
+    stream,
+    is_urgent: true,
+  }))
 }

@@ -46,6 +46,32 @@ fn top_up_past_stuck_item() {
   }
 }
 
+// Each urgent item goes at once, and the million ordinary ones are still waiting at the end.
+fn pass_the_backlog() {
+  var queue = Queue(format)
+  for number in 0..count { queue.add(Item { size: 90, stream: 1 + number % 1000 }) }
+  for number in count..2 * count {
+    queue.add(Item { size: 90, is_urgent: true })
+    take_item(edit queue, number)
+  }
+
+  if queue.waiting_items() != count or queue.waiting_bytes() != 90 * count {
+    panic("the ordinary items should still be waiting")
+  }
+}
+
+// Half a million urgent items wait behind an ordinary one of their stream, while others pass them.
+fn pass_held_urgent_items() {
+  var queue = Queue(format)
+  for number in 0..count / 2 { queue.add(Item { size: 90, is_urgent: number > 0 }) }
+  for number in count / 2..count {
+    queue.add(Item { size: 90, stream: number, is_urgent: true })
+    take_item(edit queue, number)
+  }
+
+  for number in 0..count / 2 { take_item(edit queue, number) }
+}
+
 fn time<E>(name: Str, run: fn() fails E) {
   start = Clock.monotonic()
   run()
@@ -64,4 +90,6 @@ fn main() {
   points: List<Size> = List.filled_by(count, at => 60 * at)
   time("many points", () => pass_by(Item { size: 60 * count, splits: :at(points) }))
   time("a stuck item", () => top_up_past_stuck_item())
+  time("urgent items pass a backlog", () => pass_the_backlog())
+  time("urgent items are held by their stream", () => pass_held_urgent_items())
 }
