@@ -94,6 +94,13 @@ pub proof fn misfits_are_listed_exactly() {
   claim not rules.lists_misfits(tight, items, [first, Misfit { item: 1, start: 0, end: 10 }, last])
 }
 
+// These are all that an item is refused for, apart from its size and its number in a queue.
+pub proof fn the_mark_is_no_reason_to_refuse(format: Format, item: Item, is_urgent: Bool) {
+  spec marked = Item { ..item, is_urgent }
+  claim rules.can_fit(format, marked) == rules.can_fit(format, item)
+  claim rules.has_point_past_end(marked) == rules.has_point_past_end(item)
+}
+
 // An item isn't called a misfit if there's any way at all to send it.
 pub proof fn what_can_be_cut_can_fit(format: Format, item: Item, points: [Size]) {
   require item.size > 0, rules.is_way_to_cut(format, item, points)

@@ -52,6 +52,7 @@ pub spec fn Heads.is_sound(self) -> Bool {
   @streams.size == @finished.size <= @whole.row().size == @partial.row().size
     and are_links(@next_in_stream, @streams)
     and finish_in_order(@streams, @finished)
+    and @urgent_copy_is_right(@finished.size)
     and every index in 0..@whole.row().size {
       if @has(index) {
         @whole.row()[index] <= largest_size
@@ -59,6 +60,18 @@ pub spec fn Heads.is_sound(self) -> Bool {
         @whole.row()[index] == absent and @partial.row()[index] == absent
       }
     }
+}
+
+// The urgent items are among the first so many, and both copies of their needs are the same.
+spec fn Heads.urgent_copy_is_right(self, count: Int) -> Bool {
+  if @urgent is some(urgent) {
+    every place, index in urgent.indexes {
+      index < count <= @whole.row().size == @partial.row().size
+        and urgent.needs_at(place) == (@whole.row()[index], @partial.row()[index])
+    }
+  } else {
+    true
+  }
 }
 
 // Each link leads to the next item of the same stream.
@@ -175,6 +188,10 @@ fn Heads.earliest(self) -> Size? {
     every is_finished in @finished { is_finished }
   }
 
+  claim every index in 0..@finished.size {
+    if @is_urgent(index) and @has(index) { result is some(chosen) and @is_urgent(chosen) }
+  }
+
   @urgent?.earliest() else @whole.first_within(largest_size)
 }
 
@@ -197,6 +214,11 @@ pub fn Heads.first_for(self, room: Int) -> Size? {
 pub fn Heads.best_for(self, room: Int) -> Size? {
   proved require @is_sound() and room <= largest_size
   claim if result is some(index) { @has(index) and @need(index) <= room }
+  claim every index in 0..@finished.size {
+    if @is_urgent(index) and 0 <= @need(index) <= room {
+      result is some(chosen) and @is_urgent(chosen)
+    }
+  }
 
   if room < 0 { return none }
   @urgent?.best_for(room) else @whole.first_within(room) else @partial.first_within(room)
