@@ -47,6 +47,7 @@ A piece's header goes at its `offset`, and its payload follows directly, so the 
 | `Item.size` | Its bytes. An empty item gets one piece, which is just a header | |
 | `Item.stream` | Any number. A stream's items are sent in the order that you list them | 0 |
 | `Item.splits` | `:nowhere`, `:anywhere`, `:multiples_of(n)` or `:at(points)`, counted from the item's start | `:nowhere` |
+| `Item.is_urgent` | It [goes ahead](#urgent-items) of the ordinary items of other streams | `false` |
 
 The plan and each frame have a `usage`, with `payload`, `headers`, `padding` and `unused`. `overhead()` is the headers and padding together.
 
@@ -56,7 +57,7 @@ The plan and each frame have a `usage`, with `payload`, `headers`, `padding` and
 Both fail with `:point_past_end(item)` if an item lists a point beyond its size, and with `:too_large` if the frames have more bytes in all than an Int can count. That's no guard on memory: with frames of an ordinary size, memory runs out long before.
 
 ## How it chooses
-1. Each frame starts with the earliest unfinished item, so later items can't starve it.
+1. Each frame starts with the earliest unfinished item, so later items can't starve it unless they're [urgent](#urgent-items).
 2. The gap that's left goes to the earliest item that's next in its stream and can finish there.
 3. If there's none, the earliest such item that can be split there is, as late as possible. If there's none of those either, the frame is closed.
 4. At the end, a split is undone if the frame with the next fragment has room for both.
@@ -100,7 +101,7 @@ packet: item 1, bytes 0..20
 ```
 `add` returns the item's number, which its pieces name, so keep its bytes under that number until a piece ends it. Items are numbered from 0 in the order offered, refused ones included. `add` fails with `:point_past_end` or `:never_fit` as `pack` does, and with `:too_large` if the waiting bytes would be more than an Int can count. A refusal doesn't hold up its stream.
 
-`take(n)` fills up to n new frames from all that's waiting, by steps 1 to 3 above, and the rest waits, even part of an item. It gives fewer only if nothing is left, or if more would have too many bytes to count. Step 4 only undoes a split if both fragments are in that take. Adding everything and then calling `take(Size.largest())` gives the plan that `pack` does.
+`take(n)` fills up to n new frames from all that's waiting, by steps 1 to 3 above, with any urgent items first, and the rest waits, even part of an item. It gives fewer only if nothing is left, or if more would have too many bytes to count. Step 4 only undoes a split if both fragments are in that take. Adding everything and then calling `take(Size.largest())` gives the plan that `pack` does.
 
 This log writes each record at once, and appends to its last page:
 
@@ -136,7 +137,7 @@ page 1, offset 60: record 1, bytes 0..30
 page 2, offset 0: record 1, bytes 30..50
 page 2, offset 30: record 2, bytes 0..50
 ```
-- **`used`** is how many bytes are already used in a partly filled frame. That frame is filled first, and doesn't count toward the limit. It starts with the earliest unfinished item if a piece of that may go there, and the rest is filled as any gap is. More than the capacity fails with `Overfull`, and changes nothing.
+- **`used`** is how many bytes are already used in a partly filled frame. That frame is filled first, and doesn't count toward the limit. It starts with the item that a new frame would, if a piece of that may go there, and the rest is filled as any gap is. More than the capacity fails with `Overfull`, and changes nothing.
 - **`is_topped_up`** says whether the first frame returned is that one. It isn't returned if it gets no piece. Its pieces start at the first aligned offset at or after the used bytes, the bytes skipped count as padding, and its counts leave out the used bytes.
 - **`will_top_up`** says that you mean to top up the last frame later. The take then undoes no split, which saves that room. If you always do both, one stream takes no more frames than it would at once.
 
@@ -144,8 +145,43 @@ Top up only the last frame that you were given. The queue doesn't know which fra
 
 A queue's memory follows what's waiting, at about 200 bytes for an item, plus its listed points. A million adds and a million takes of one frame take about half a second. Now and then a call rebuilds the queue's tables, when they're full or mostly finished. That takes time in proportion to the backlog, up to about 0.1 s for a million items, but averages out to a little for each item.
 
+## Urgent items
+Mark an item with `is_urgent: true`, in a list that you pack or as you add it to a queue. It goes ahead of the ordinary items of other streams, even one that's partly sent, which carries on afterwards from where it stopped. This ping doesn't wait for the file:
+
+```stet
+import local/framefill { Format, Item, Queue }
+
+fn send_one(edit queue: Queue) {
+  plan = queue.take(1).plan
+  pieces = plan.pieces().map(piece => "item {piece.item}, bytes {piece.start}..{piece.end}")
+  Console.print(pieces.join("; "))
+}
+
+fn main() {
+  var queue = Queue(Format { capacity: 1200, header_size: 16 })
+  queue.add(Item { size: 1_000_000, stream: 1, splits: :anywhere })
+  send_one(edit queue)
+
+  queue.add(Item { size: 40, stream: 2, is_urgent: true })
+  send_one(edit queue)
+}
+```
+```text
+item 0, bytes 0..1184
+item 1, bytes 0..40; item 0, bytes 1184..2312
+```
+- A frame starts with the earliest urgent item that's next in its stream, if there is one. So does a topped-up frame, if a piece of that item may go there. If not, it's filled as any gap is.
+- A gap is offered to the urgent items first, by steps 2 and 3 of "How it chooses". If none can use it, the ordinary items get it, by the same steps.
+- Splits are undone as usual, and urgent items are numbered, refused and counted as waiting like any others.
+
+**Give urgent items a stream of their own.** No item overtakes another of its stream, so a mark has no effect until the earlier items of that stream have finished, and it doesn't hurry them. In stream 1, the ping would wait for the whole file.
+
+**Enough urgent items can hold up the ordinary ones for ever.** No room is set aside for those, so it's up to you to limit how much you mark.
+
+Finding an urgent item doesn't search the backlog. With a million ordinary items waiting, a million urgent adds and takes of one frame take under a second.
+
 ## What's proved
-These hold for `pack` and `pack_what_fits`, for every input. The claims are in framefill.stet, and their terms are in rules.stet. Nothing is left to a check at run time.
+These hold for `pack` and `pack_what_fits`, for every input, whichever items are urgent. The claims are in framefill.stet, and their terms are in rules.stet. Nothing is left to a check at run time.
 - A call never panics, and it ends. Your own program can say `must not panic` and `must terminate`.
 - Each item is either covered exactly once and in order, or is reported and not sent at all.
 - Of the items that are sent, none overtakes another of its stream.
@@ -155,10 +191,10 @@ These hold for `pack` and `pack_what_fits`, for every input. The claims are in f
 - No other way to cut an item would give it fewer small fragments. One that can't be avoided may be as short as a byte.
 - No frame is empty. A plan has at most one frame for each item, plus two for each `max_payload()` bytes of payload.
 - A point past an item's end is always refused, and the first such item is named.
-- Otherwise, every item that can never fit is listed, once each and in order, with a stretch that shows why. No other item is listed, and `pack` fails with that list whenever it isn't empty.
+- Otherwise, every item that can never fit is listed, once each and in order, with a stretch that shows why. No other item is listed, and `pack` fails with that list whenever it isn't empty. Marking an item changes neither whether it can fit nor whether its points are valid, which is claimed in proved.stet.
 - The only other failure is `:too_large`, and only if a plan with as many frames as that bound allows would have more bytes than an Int can count. So it never happens with up to 2^40 items, 2^40 bytes in all and frames of up to 2^20 bytes.
 
-These hold for a queue, however you mix adds and takes. The claims are in queue.stet.
+These hold for a queue, however you mix adds and takes, and whichever items are urgent. The claims are in queue.stet.
 - No call panics, and each one ends.
 - Every byte of an accepted item has been handed out exactly once and in order, or is counted as waiting. The count of unfinished items is right too, and a refused item is never sent.
 - Over all the takes together, no item overtakes another of its stream, or starts while an earlier one is waiting. Every piece starts and ends at a permitted point or an end, and no other way to cut an item would give it fewer small fragments.
@@ -178,6 +214,7 @@ These hold for a queue, however you mix adds and takes. The claims are in queue.
 - Which piece goes where in a take, that a partly filled frame is filled at all, and which splits are undone. Random mixes of adds and takes are compared with the model.
 - That one plain take gives the plan that `pack` does, and that one stream that's always topped up takes no more frames.
 - That a partly filled frame which isn't returned doesn't count toward a take's bytes.
+- That urgent items go first in a plan or a take, which is compared with the model, and that in a plan, ordinary items of other streams never make them finish later.
 - That a queue lets go of finished items. The figures for its memory were measured by hand.
 
 If you change the planner, start from planner/cuts.stet, which says which cuts are right, and planner/sequence.stet, which says what the schedule has to keep true. planner/backlog.stet keeps a queue's waiting items.
