@@ -20,7 +20,9 @@ pub spec fn Backlog.tracks(self, past: Past) -> Bool {
 }
 
 pub fn Backlog.new(slots: Size = 0) -> Backlog {
-  Backlog { cutters: [], heads: Heads.with_slots(slots), latest: Map() }
+  var cutters = List<Cutter>()
+  cutters.reserve(slots)
+  Backlog { cutters, heads: Heads.with_slots(slots), latest: Map() }
 }
 
 pub fn Backlog.unfinished(self) -> Size { @heads.unfinished }

@@ -106,7 +106,7 @@ spec fn finish_in_order(streams: [Int], finished: [Bool]) -> Bool {
 pub fn Heads.with_slots(slots: Size) -> Heads {
   claim result.is_sound() and result.slots() >= slots and result.finished.size == 0
 
-  Heads {
+  var heads = Heads {
     whole: Needs(slots),
     partial: Needs(slots),
     urgent: none,
@@ -115,6 +115,10 @@ pub fn Heads.with_slots(slots: Size) -> Heads {
     finished: [],
     unfinished: 0,
   }
+
+  heads.next_in_stream.reserve(slots)
+  heads.finished.reserve(slots)
+  heads
 }
 
 pub fn Heads.new(cutters: [Cutter], items: [Item], limits: Limits) -> Heads {
@@ -125,8 +129,6 @@ pub fn Heads.new(cutters: [Cutter], items: [Item], limits: Limits) -> Heads {
   claim every is_finished in result.finished { not is_finished }
 
   var heads = Heads.with_slots(cutters.size), latest = Map<Int, Size>()
-  heads.next_in_stream.reserve(cutters.size)
-  heads.finished.reserve(cutters.size)
   for index, cutter in cutters {
     invariant heads.streams.size == index
 
@@ -271,7 +273,8 @@ pub fn Heads.finish(
   @unfinished -= 1
 }
 
-fn Heads.set_needs(edit self, index: Size, cutter: Cutter) {
+// With the urgent copy to update, it would otherwise be left as a call in the hottest loops.
+inline fn Heads.set_needs(edit self, index: Size, cutter: Cutter) {
   proved require index < @whole.row().size and index < @partial.row().size
 
   @whole.put(index, cutter.rest())

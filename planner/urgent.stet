@@ -1,8 +1,5 @@
 // A second copy of what the urgent items need, so that they can be searched apart from the others.
 // It has places for just those items, so its cost doesn't depend on how many others are waiting.
-//
-// Its edits aren't inlined, since that slows their callers even when nothing is urgent.
-import hint
 import ./needs { Needs, absent }
 
 // An item's place in the rows is the place of its index in the list.
@@ -30,7 +27,6 @@ pub fn Urgent.push(edit self, index: Size) {
   claim @indexes == old @indexes + [index] and @needs_at(old @indexes.size) == (absent, absent)
   claim every place in 0..old @indexes.size { @needs_at(place) == (old self).needs_at(place) }
 
-  hint.no_inline()
   if @indexes.size == @whole.size() { @whole.grow() }
   if @indexes.size == @partial.size() { @partial.grow() }
   @indexes.push(index)
@@ -44,7 +40,6 @@ pub fn Urgent.put(edit self, index: Size, whole: Size, partial: Size) {
       == if each == index { (Int(whole), Int(partial)) } else { (old self).needs_at(at) }
   }
 
-  hint.no_inline()
   place = @place_of(index) else return
   @whole.put(place, whole)
   @partial.put(place, partial)
@@ -57,7 +52,6 @@ pub fn Urgent.remove(edit self, index: Size) {
     @needs_at(at) == if each == index { (absent, absent) } else { (old self).needs_at(at) }
   }
 
-  hint.no_inline()
   place = @place_of(index) else return
   @whole.remove(place)
   @partial.remove(place)
