@@ -181,7 +181,7 @@ item 1, bytes 0..40; item 0, bytes 1184..2312
 Finding an urgent item doesn't search the backlog. With a million ordinary items waiting, a million urgent adds and takes of one frame take under a second.
 
 ## What's proved
-These hold for `pack` and `pack_what_fits`, for every input, whichever items are urgent. The claims are in framefill.stet, and their terms are in rules.stet. Nothing is left to a check at run time.
+These hold for `pack` and `pack_what_fits`, for every input, whichever items are urgent. The claims are in framefill.stet and proved.stet, and their terms are in rules.stet. Nothing is left to a check at run time.
 - A call never panics, and it ends. Your own program can say `must not panic` and `must terminate`.
 - Each item is either covered exactly once and in order, or is reported and not sent at all.
 - Of the items that are sent, none overtakes another of its stream.
@@ -191,30 +191,33 @@ These hold for `pack` and `pack_what_fits`, for every input, whichever items are
 - No other way to cut an item would give it fewer small fragments. One that can't be avoided may be as short as a byte.
 - No frame is empty. A plan has at most one frame for each item, plus two for each `max_payload()` bytes of payload.
 - A point past an item's end is always refused, and the first such item is named.
-- Otherwise, every item that can never fit is listed, once each and in order, with a stretch that shows why. No other item is listed, and `pack` fails with that list whenever it isn't empty. Marking an item changes neither whether it can fit nor whether its points are valid, which is claimed in proved.stet.
-- The only other failure is `:too_large`, and only if a plan with as many frames as that bound allows would have more bytes than an Int can count. So it never happens with up to 2^40 items, 2^40 bytes in all and frames of up to 2^20 bytes.
+- If the points are valid, every item that can never fit is listed, once each and in order, with a stretch that shows why. No other item is listed, and `pack` fails with that list whenever it isn't empty.
+- Marking an item as urgent changes neither whether it can fit nor whether its points are valid.
+- The only other failure is `:too_large`. It never happens with up to 2^40 items, 2^40 bytes in all and frames of up to 2^20 bytes. Beyond that, it can only happen if the most frames that the plan could have, by the limit above, would hold more bytes than an Int can count.
 
 These hold for a queue, however you mix adds and takes, and whichever items are urgent. The claims are in queue.stet.
 - No call panics, and each one ends.
 - Every byte of an accepted item has been handed out exactly once and in order, or is counted as waiting. The count of unfinished items is right too, and a refused item is never sent.
-- Over all the takes together, no item overtakes another of its stream, or starts while an earlier one is waiting. Every piece starts and ends at a permitted point or an end, and no other way to cut an item would give it fewer small fragments.
+- Over all the takes together, no item starts until the earlier items of its stream have finished or been refused.
+- Every piece starts and ends at a permitted point or an end, and no other way to cut an item would give it fewer small fragments.
 - Items are numbered in the order offered. One is refused just if it has a point past its end, can never fit, or would make the waiting bytes too many, and is given the first of those reasons that applies. That holds until 2^56 items have used up the numbers, when the rest are refused as too large.
 - No frame is empty or overflows, its pieces are aligned and back to back, and its counts and the take's are right. A topped-up frame's pieces start at the first aligned offset at or after the used bytes, and never touch those.
 - A take is refused just if more than the capacity is used, and then it changes nothing.
 - No take gives more new frames than you asked for. It gives fewer only if nothing is left, or if one more, with the rest of any partly filled frame, would make too many bytes to count.
 
-**Where the proofs stop.** They don't cover running out of memory, or how long a call takes. They're about the plan, and not about the code of yours that writes it out, or that says how many bytes are used.
+**Where the proofs stop.** They don't cover running out of memory, or how long a call takes. They don't say which stream goes next, so it's only tested that urgent items go first, and that later ordinary items can't starve an earlier one. They're about the plan, and not about the code of yours that writes it out, or that says how many bytes are used. Streams stay in order only if frames are read in the order that you got them, and you top up only the last.
 
 **Only tested:**
 - Which piece goes where, in steps 1 to 4 of "How it chooses", and so that gaps are filled at all. Plans are compared with those of a plain model that tries every byte.
 - That one stream gets the fewest frames, which is compared with an exhaustive search.
-- That `:too_large` comes only when the actual plan is too large, and not whenever that bound would allow it.
+- That `:too_large` comes only when the actual plan is too large.
 - That a misfit names the *first* stretch that's too long, the text of each failure, and what `Piece.size` and `Usage.overhead` return.
 - That a million items can be packed, or passed through a queue, in shapes that would expose quadratic time.
 - Which piece goes where in a take, that a partly filled frame is filled at all, and which splits are undone. Random mixes of adds and takes are compared with the model.
 - That one plain take gives the plan that `pack` does, and that one stream that's always topped up takes no more frames.
 - That a partly filled frame which isn't returned doesn't count toward a take's bytes.
-- That urgent items go first in a plan or a take, which is compared with the model, and that in a plan, ordinary items of other streams never make them finish later.
+- That urgent items go first in a plan or a take, which is compared with the model.
+- That ordinary items never make an urgent one finish later in a plan, as long as no stream has both kinds. An urgent item behind an ordinary one of its own stream can wait for other streams too.
 - That a queue lets go of finished items. The figures for its memory were measured by hand.
 
 If you change the planner, start from planner/cuts.stet, which says which cuts are right, and planner/sequence.stet, which says what the schedule has to keep true. planner/backlog.stet keeps a queue's waiting items.
