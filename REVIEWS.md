@@ -1,5 +1,26 @@
 # Reviews
 
+## 2027-01-07, second review, at 0397ad1
+**No bug was found.** The four questions of the first review, below, are still open, and this one adds a fifth.
+
+### What was tried
+All of it was from callers that aren't committed, and in places where the first review didn't look.
+- **Other builds.** 20,000 random workloads, and 500 queues with frames of about 2^56 bytes, gave the same output in an optimized build, a development build, JavaScript and WebAssembly. An importing program also passes `stet release`.
+- **The same input, put another way.** In those workloads, no plan changed when each item's points were listed in full, or its stream was renamed to an extreme Int. With `will_top_up`, many small takes gave the frames of one large take. Using a copy of a queue never disturbed the original.
+- **Known answers.** 8,000 of the workloads, with frames of up to 578 bytes, were checked by an exact search in Python that doesn't follow the planner's steps. No split was left that could be undone. As one stream, each had the fewest small fragments, and the 6,337 that needed none had the fewest frames.
+- **Speed with nothing marked,** against the commit before the ticket (7a5928c), on that commit's large tests. Packing at once runs 1.6% more instructions, and queues run 0.7% fewer. The times were too noisy to show so small a change.
+- **Twelve more large shapes,** at two sizes. They included a million items half sent at once, a backlog that hovers where its tables are rebuilt, points at which every cut is small, tiny top-ups of a huge frame, and refusals against a backlog. Time grew about in proportion, and the slowest, with two million items packed and then queued, took 5 s.
+- **Memory after a burst.** 100,000 queues that had each passed 100 urgent items took 48 MB in all.
+- **Eight tasks sharing a queue** kept its numbers, order and count of bytes right.
+- **JSON from outside** with a capacity, alignment or step of 0, or a negative size, is refused as it's read.
+
+### For the owner to decide
+5. **Should the room that an undone split frees be offered to other items?** It's left empty. That follows the tickets' steps, so it isn't a bug, but neither README.md nor NOTES.md says so. The capacity is 100 and the header is 10, and each item has its own stream.
+   - A mark can cost a frame and gain nothing. A whole 50, a splittable 90 and a whole 25 take two frames. Mark the first two, and they stay where they were, but the 25 gets a third frame, though the first has 40 bytes unused.
+   - A sender can leave an item waiting that it had room for. Add a splittable 90 and a whole 25, and take 1, with 60 used. The partly filled frame gets nothing, the 90 goes in the new one, and the 25 waits.
+
+One message could be plainer. When `add` refuses an item because too many bytes are waiting, it says "the plan has more bytes than an Int can count", though there's no plan.
+
 ## 2027-01-07, at f3fccef
 **No bug was found in the program.** One sentence of README.md promised too much (the second example in question 1), and the next commit corrects it.
 
