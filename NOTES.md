@@ -21,6 +21,7 @@ These hold for a plan that's packed at once, and for all of a queue's takes toge
 13. A queue's memory follows what's waiting. An ordinary add or take costs no time in proportion to the backlog, or to the bytes that it leaves waiting. Nor does finding an urgent item.
 14. An urgent item that's next in its stream is offered each frame, and each gap, before any ordinary item is.
 15. Marking an item as urgent never changes whether it's accepted. If I mark nothing, urgency changes no plan or take, and costs no time.
+16. README.md's figures for a queue aren't below what a busy one really takes.
 
 ## Other rules
 - A frame's last piece is padded too. So with a capacity of 1500, a header of 20 and an alignment of 8, a whole item of 1480 bytes is refused.

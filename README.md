@@ -143,7 +143,26 @@ page 2, offset 30: record 2, bytes 0..50
 
 Top up only the last frame that you were given. The queue doesn't know which frame you mean, and pieces in an earlier one could be read before those that they follow.
 
-A queue's memory follows what's waiting, at about 200 bytes for an item, plus its listed points. A million adds and a million takes of one frame take about half a second. Now and then a call rebuilds the queue's tables, when they're full or mostly finished. That takes time in proportion to the backlog, up to about 0.1 s for a million items, but averages out to a little for each item.
+### What a busy queue costs
+A queue's memory follows what's waiting, but a busy one takes much more than one that's just been filled. Finished items keep their places until a call rebuilds the queue's tables, when they're full or mostly finished. That call holds the old tables and the new ones at once, and takes time in proportion to the backlog. So plan by the most items that will ever wait together:
+- **For memory,** allow 700 bytes for an item, or 1,000 bytes if any are urgent, and 40 bytes for each point that it lists. Then add 50 MB for the process, which holds on to some freed memory. Your own data is extra, and so are the frames that a take returns, at about 260 bytes for each frame of one piece.
+- **For the slowest call,** allow 0.5 s for a million items, or 1 s if any are urgent, and in proportion for other backlogs. A take of very many pieces, or an add with very many points, needs time for those too.
+
+These are the highest figures that were seen, rounded up. An item costs the most when the backlog is just past a power of two.
+
+| Most items waiting | Peak memory | Slowest call | Peak, with urgent items | Slowest, with urgent items |
+|-:|-:|-:|-:|-:|
+| 10,000 | 12 MB | 0.005 s | 15 MB | 0.01 s |
+| 100,000 | 110 MB | 0.03 s | 130 MB | 0.05 s |
+| 270,000 | 210 MB | 0.1 s | 290 MB | 0.2 s |
+| 530,000 | 360 MB | 0.2 s | 490 MB | 0.3 s |
+| 1,000,000 | 500 MB | 0.3 s | 650 MB | 0.5 s |
+| 1,100,000 | 630 MB | 0.4 s | 930 MB | 0.7 s |
+| 2,100,000 | 1,200 MB | 0.7 s | 1,750 MB | 1.4 s |
+
+Each run made over ten million adds, each in a new stream, took one frame at a time, and emptied the queue at the end. The backlog was steady or swung, and none, half or all of the items were urgent. That was a native build on 64-bit Linux. To measure on your own machine, run slow/busy_queue.sh, which takes about ten minutes.
+
+Rebuilds average out to a little for each item. With a million waiting, a million adds and a million takes of one frame take about a second, or two if all are urgent.
 
 ## Urgent items
 Mark an item with `is_urgent: true`, in a list that you pack or as you add it to a queue. It goes ahead of the ordinary items of other streams, even one that's partly sent, which carries on afterwards from where it stopped. This ping doesn't wait for the file:
@@ -178,7 +197,7 @@ item 1, bytes 0..40; item 0, bytes 1184..2312
 
 **Enough urgent items can hold up the ordinary ones for ever.** No room is set aside for those, so it's up to you to limit how much you mark.
 
-Finding an urgent item doesn't search the backlog. With a million ordinary items waiting, a million urgent adds and takes of one frame take under a second.
+Finding an urgent item doesn't search the backlog. With a million ordinary items waiting, a million urgent adds and takes of one frame take about a second.
 
 ## What's proved
 These hold for `pack` and `pack_what_fits`, for every input, whichever items are urgent. The claims are in framefill.stet and proved.stet, and their terms are in rules.stet. Nothing is left to a check at run time.
@@ -218,6 +237,6 @@ These hold for a queue, however you mix adds and takes, and whichever items are 
 - That a partly filled frame which isn't returned doesn't count toward a take's bytes.
 - That urgent items go first in a plan or a take, which is compared with the model.
 - That ordinary items never make an urgent one finish later in a plan, as long as no stream has both kinds. An urgent item behind an ordinary one of its own stream can wait for other streams too.
-- That a queue lets go of finished items. The figures for its memory were measured by hand.
+- That a queue lets go of finished items. The figures for its memory and time were measured by hand, and slow/busy_queue.sh checks the peaks and the slowest calls.
 
 If you change the planner, start from planner/cuts.stet, which says which cuts are right, and planner/sequence.stet, which says what the schedule has to keep true. planner/backlog.stet keeps a queue's waiting items.

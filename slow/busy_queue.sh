@@ -10,22 +10,43 @@ figure() {
   grep -oE "[0-9][0-9,.]* $1" README.md | cut -d ' ' -f 1 | tr -d , | grep .
 }
 
-item_bytes=$(figure 'bytes for an item')
-seconds=$(figure 's for a million items')
+# Prints the most bytes and milliseconds that README.md allows. Both its rule and its table have to
+# hold, and the table is for items that list no points.
+allowance() {
+  if [ "$urgent" -eq 0 ]; then
+    item_bytes=$(figure 'bytes for an item') seconds=$(figure 's for a million items') column=3
+  else
+    item_bytes=$(figure 'bytes if any are urgent') seconds=$(figure 's if any are urgent') column=5
+  fi
+
+  item_bytes=$((item_bytes + points * $(figure 'bytes for each point')))
+  tr -d , < README.md | awk -F '|' "
+    function min(a, b) { return a < b ? a : b }
+    BEGIN {
+      mb = $backlog * $item_bytes / 1e6 + $(figure 'MB for the process')
+      seconds = $backlog * $seconds / 1e6
+    }
+    \$2 + 0 == $backlog && $points == 0 {
+      mb = min(mb, \$$column + 0)
+      seconds = min(seconds, \$($column + 1) + 0)
+    }
+    END { printf \"%.0f %.0f\", mb * 1e6, seconds * 1e3 }"
+}
+
 status=0
 
 check() {
   backlog=$1 adds=$2 urgent=$3 swing=$4 points=$5
+  allowed=$(allowance)
+  most_bytes=${allowed% *} most_ms=${allowed#* }
   measured=$(tmp/busy_queue "$@")
   peak=${measured% *} slowest=${measured#* }
 
-  most_bytes=$((backlog * item_bytes))
-  most_ms=$(awk "BEGIN { print int($seconds * $backlog / 1000) }")
-
   # A small backlog's calls are so short that any pause of the machine would outlast them.
-  verdict=ok
-  if [ "$peak" -gt "$most_bytes" ] || { [ "$backlog" -ge 100000 ] && [ "$slowest" -gt "$most_ms" ]; }
+  if [ "$peak" -le "$most_bytes" ] && { [ "$backlog" -lt 100000 ] || [ "$slowest" -le "$most_ms" ]; }
   then
+    verdict=ok
+  else
     verdict=OVER status=1
   fi
 
