@@ -193,7 +193,7 @@ item 1, bytes 0..40; item 0, bytes 1184..2312
 - A gap is offered to the urgent items first, by steps 2 and 3 of "How it chooses". If none can use it, the ordinary items get it, by the same steps.
 - Splits are undone as usual, and urgent items are numbered, refused and counted as waiting like any others.
 
-**Give urgent items a stream of their own.** No item overtakes another of its stream, so a mark has no effect until the earlier items of that stream have finished, and it doesn't hurry them. In stream 1, the ping would wait for the whole file.
+**Give urgent items a stream of their own, or one can wait for ever.** No item overtakes another of its stream, so a mark has no effect until the earlier items of that stream have finished, and it doesn't hurry them. In stream 1, the ping would wait for the whole file. Later urgent items of other streams would pass them both, and if enough kept coming, the ping would never be sent.
 
 **Enough urgent items can hold up the ordinary ones for ever.** No room is set aside for those, so it's up to you to limit how much you mark.
 

@@ -102,6 +102,17 @@ test "until then, it hurries nothing and holds up no other urgent item" {
   expect top_up(edit queue) == "0:0..30@60"
 }
 
+test "later urgent items keep passing one that's behind an ordinary item of its stream" {
+  var queue = queue_of(format, [whole(90, 0), urgent(whole(5, 0))])
+  for number in 2..2 + each(3, 1000) {
+    queue.add(urgent(whole(90, 1)))
+    expect sketch(queue.take(1).plan) == "{number}:0..90"
+  }
+
+  expect waiting(queue) == (2, 95)
+  expect sketch_with_offsets(queue.take(5).plan) == "0:0..90@0 | 1:0..5@0"
+}
+
 test "an ordinary item isn't hurried by an urgent one before it in its stream" {
   items = [whole(90, 1), urgent(whole(90, 2)), whole(90, 2)]
   expect sketch(pack(format, items)) == "1:0..90 | 0:0..90 | 2:0..90"
