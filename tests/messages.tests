@@ -1,0 +1,44 @@
+// What a refusal says has to be true, whether the items were packed at once or added to a queue.
+import framefill { Format, Item, Queue, pack }
+
+const format = Format { capacity: 100, header_size: 10 }
+
+fn refusal_to_pack(layout: Format, items: [Item]) -> Text? {
+  _ = pack(layout, items) catch e { return "{e}" }
+  none
+}
+
+fn refusal_to_add(edit queue: Queue, item: Item) -> Text? {
+  _ = queue.add(item) catch e { return "{e}" }
+  none
+}
+
+fn expect_misfit(layout: Format, item: Item, bytes: Str) {
+  expected = "item 0 can never fit, as its bytes {bytes} can't be split, "
+    + "and with a header and padding they overflow a frame"
+
+  var queue = Queue(layout)
+  expect refusal_to_pack(layout, [item]) == expected
+  expect refusal_to_add(edit queue, item) == expected
+}
+
+test "an item that's shorter than a frame is told that its header counts" {
+  expect_misfit(format, Item { size: 91 }, "0..91")
+}
+
+test "so is an empty item, if a header alone overflows a frame" {
+  expect_misfit(Format { ..format, capacity: 8 }, Item { size: 0 }, "0..0")
+}
+
+test "an item that fits with its header is told that its padding counts" {
+  aligned = Format { capacity: 1500, header_size: 20, alignment: 8 }
+  expect_misfit(aligned, Item { size: 1480 }, "0..1480")
+}
+
+test "each of the first three misfits gets the whole reason" {
+  reason = "can never fit, as its bytes 0..91 can't be split, "
+    + "and with a header and padding they overflow a frame"
+
+  expect refusal_to_pack(format, List.filled(5, Item { size: 91 }))
+    == "item 0 {reason}; item 1 {reason}; item 2 {reason}; and 2 more"
+}
