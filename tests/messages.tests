@@ -1,5 +1,7 @@
 // What a refusal says has to be true, whether the items were packed at once or added to a queue.
 import framefill { Format, Item, Queue, pack }
+import ./model
+import ./workloads { wide_workload, workload }
 
 const format = Format { capacity: 100, header_size: 10 }
 
@@ -41,4 +43,39 @@ test "each of the first three misfits gets the whole reason" {
 
   expect refusal_to_pack(format, List.filled(5, Item { size: 91 }))
     == "item 0 {reason}; item 1 {reason}; item 2 {reason}; and 2 more"
+}
+
+// Checks the reason as its reader would, counting only the costs that it names.
+fn expect_true_of(message: Str, layout: Format, items: [Item]) {
+  words = message.words().list()
+  item = items[words[1].to_int() else panic("it names no item")]
+  stretch = words.first_where(word => word.contains("..")) else panic("it names no bytes")
+  [start, end] = stretch.split('.').filter_map(part => part.to_int()) else panic("a bad stretch")
+
+  expect 0 <= start <= end <= item.size
+  for point in start + 1..end { expect not model.may_end_at(item, point) }
+
+  as_told = Format {
+    ..layout,
+    header_size: if message.contains("header") { layout.header_size } else { 0 },
+    alignment: if message.contains("padding") { layout.alignment } else { 1 },
+  }
+
+  expect model.padded_size(as_told, end - start) > layout.capacity
+}
+
+test "whatever a misfit's message says would overflow a frame really would" (seed: u32) {
+  work = each(workload(seed), wide_workload(seed))
+  var queue = Queue(work.format)
+  for item in work.items {
+    if refusal_to_add(edit queue, item) is some(message) {
+      expect_true_of(message, work.format, work.items)
+    }
+  }
+
+  if refusal_to_pack(work.format, work.items) is some(message) {
+    for reason in message.split(';').list().first_items(3) {
+      expect_true_of(reason, work.format, work.items)
+    }
+  }
 }
