@@ -134,7 +134,8 @@ pub PackError is Shown {
 
 pub Misfit is Shown {
   fn text(self) -> Text {
-    "item {@item} can never fit, as its bytes {@start}..{@end} can't be split and overflow a frame"
+    "item {@item} can never fit, as its bytes {@start}..{@end} can't be split, "
+      + "and with a header and padding they overflow a frame"
   }
 }
 

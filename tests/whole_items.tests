@@ -41,7 +41,9 @@ test "every item that can never fit is reported" {
 
 test "a failure says which item can't fit, and why" {
   message = sketch(pack(format, of_sizes([5, 91]))) catch e { "{e}" }
-  expect message == "item 1 can never fit, as its bytes 0..91 can't be split and overflow a frame"
+  expect message
+    == "item 1 can never fit, as its bytes 0..91 can't be split, "
+      + "and with a header and padding they overflow a frame"
 }
 
 test "a failure's message stays short, however many items can't fit" {
