@@ -45,6 +45,23 @@ test "each of the first three misfits gets the whole reason" {
     == "item 0 {reason}; item 1 {reason}; item 2 {reason}; and 2 more"
 }
 
+const too_many_bytes =
+  "the plan's frames, or the queue's waiting items, would have more bytes than an Int can count"
+
+test "a queue with too many bytes waiting says so" {
+  var queue = Queue(format)
+  item = Item { size: 1 << 55, splits: :anywhere }
+  for _ in 0..255 { queue.add(item) }
+  expect refusal_to_add(edit queue, item) == too_many_bytes
+  expect queue.waiting_items() == 255
+}
+
+test "a plan whose frames have too many bytes gets the same message" {
+  (huge, item) = (Format { ..format, capacity: 1 << 55 }, Item { size: 1 << 54 })
+  expect pack(huge, List.filled(255, item)).frames.size == 255
+  expect refusal_to_pack(huge, List.filled(256, item)) == too_many_bytes
+}
+
 // Checks the reason as its reader would, counting only the costs that it names.
 fn expect_true_of(message: Str, layout: Format, items: [Item]) {
   words = message.words().list()
