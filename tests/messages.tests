@@ -1,5 +1,6 @@
 // What a refusal says has to be true, whether the items were packed at once or added to a queue.
 import framefill { Format, Item, Queue, pack }
+import random
 import ./model
 import ./workloads { wide_workload, workload }
 
@@ -95,4 +96,42 @@ test "whatever a misfit's message says would overflow a frame really would" (see
       expect_true_of(reason, work.format, work.items)
     }
   }
+}
+
+test "a refusal for too many bytes names what really has too many" (seed: u64) {
+  var rng = random.new(seed)
+  capacity = (1 << 55) + rng.below(1 << 55)
+  huge = Format { capacity, header_size: rng.below(100) }
+
+  // Each takes over half of a frame, so a plan has one frame for each.
+  items = List.filled_by(rng.below(600), _ => Item {
+    size: capacity / 2 + 1 + rng.below(capacity / 3),
+    stream: rng.below(3),
+    is_urgent: rng.below(2) == 0,
+  })
+
+  if refusal_to_pack(huge, items) is some(message) {
+    expect message.contains("plan") and i128(capacity) * items.size > Int.max_value()
+  }
+
+  var queue = Queue(huge)
+  for item in items {
+    if refusal_to_add(edit queue, item) is some(message) {
+      expect message.contains("waiting")
+      expect i128(queue.waiting_bytes()) + item.size > Int.max_value()
+    }
+
+    if rng.below(10) == 0 { _ = queue.take(1) }
+  }
+}
+
+test "a point past the end is blamed on the item that lists it" (seed: u32) {
+  work = workload(seed)
+  wrong = Item { size: 5, splits: :at([6]) }
+  expected = "item {work.items.size} has a split point past its end"
+
+  var queue = Queue(work.format)
+  for item in work.items { _ = refusal_to_add(edit queue, item) }
+  expect refusal_to_add(edit queue, wrong) == expected
+  expect refusal_to_pack(work.format, work.items + [wrong]) == expected
 }
