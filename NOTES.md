@@ -22,6 +22,7 @@ These hold for a plan that's packed at once, and for all of a queue's takes toge
 14. An urgent item that's next in its stream is offered each frame, and each gap, before any ordinary item is.
 15. Marking an item as urgent never changes whether it's accepted. If I mark nothing, urgency changes no plan or take, and costs no time.
 16. README.md's figures for a queue aren't below what a busy one really takes.
+17. A failure's message is true whether I packed at once or added to a queue.
 
 ## Other rules
 - A frame's last piece is padded too. So with a capacity of 1500, a header of 20 and an alignment of 8, a whole item of 1480 bytes is refused.
@@ -36,5 +37,5 @@ These hold for a plan that's packed at once, and for all of a queue's takes toge
 - A misfit names the first stretch that's too long. A failure's message names the first three misfits, and counts the rest.
 - A `Usage` that a caller builds can't have a negative count, or more overhead than an Int can hold.
 - An empty item waits in a queue like any other, though it adds no waiting bytes.
-- A piece can only name 2^56 items, so once a queue has been offered that many, it refuses the rest as too large.
+- A piece can only name 2^56 items, so once a queue has been offered that many, it refuses the rest as too large. The message is the usual one, and doesn't mention that limit.
 - A take that says 0 bytes are used tops up an empty frame, which doesn't count toward its limit.

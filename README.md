@@ -230,7 +230,8 @@ These hold for a queue, however you mix adds and takes, and whichever items are 
 - Which piece goes where, in steps 1 to 4 of "How it chooses", and so that gaps are filled at all. Plans are compared with those of a plain model that tries every byte.
 - That one stream gets the fewest frames, which is compared with an exhaustive search.
 - That `:too_large` comes only when the actual plan is too large.
-- That a misfit names the *first* stretch that's too long, the text of each failure, and what `Piece.size` and `Usage.overhead` return.
+- That a misfit names the *first* stretch that's too long, and what `Piece.size` and `Usage.overhead` return.
+- The text of each failure, and that a refusal's is true whether you packed at once or added to a queue.
 - That a million items can be packed, or passed through a queue, in shapes that would expose quadratic time.
 - Which piece goes where in a take, that a partly filled frame is filled at all, and which splits are undone. Random mixes of adds and takes are compared with the model.
 - That one plain take gives the plan that `pack` does, and that one stream that's always topped up takes no more frames.

@@ -127,7 +127,8 @@ pub PackError is Shown {
         if misfits.size > 3 { "{shown}; and {misfits.size - 3} more" } else { shown }
       }
       :point_past_end(item) => "item {item} has a split point past its end"
-      :too_large => "the plan has more bytes than an Int can count"
+      :too_large => "the plan's frames, or the queue's waiting items, "
+        + "would have more bytes than an Int can count"
     }
   }
 }

@@ -96,5 +96,7 @@ test "the first point past an end is refused, even after a misfit or in an empty
 
 test "the other failures say what was wrong" {
   expect "{PackError.point_past_end(3)}" == "item 3 has a split point past its end"
-  expect "{PackError.too_large}" == "the plan has more bytes than an Int can count"
+  expect "{PackError.too_large}"
+    == "the plan's frames, or the queue's waiting items, "
+      + "would have more bytes than an Int can count"
 }
