@@ -1,8 +1,7 @@
 # Notes
 
 ## Open questions
-1. **What should an urgent item do when an ordinary item of its own stream is waiting before it?** The ticket sends it ahead of the ordinary items, but SPEC.md and rule 2 say that a stream's items never overtake each other. Rule 2 is kept: the mark has no effect until the item is next in its stream. Until then, frames are filled as if it were ordinary, and later urgent items of other streams can pass it. Should it hurry the items before it instead? That would get it out sooner, but could put a whole unmarked file ahead of every other stream.
-2. **Does any program take an `Item` apart with a pattern that lists every field?** The mark is a new field with a default, so programs that build and read items need no change. But Stet refuses `Item { size, stream, splits } = item` until it gets a `..`, as it would after any new field.
+None.
 
 ## Rules that must always hold
 These hold for a plan that's packed at once, and for all of a queue's takes together.

@@ -60,7 +60,7 @@ Both fail with `:point_past_end(item)` if an item lists a point beyond its size,
 1. Each frame starts with the earliest unfinished item, so later items can't starve it unless they're [urgent](#urgent-items).
 2. The gap that's left goes to the earliest item that's next in its stream and can finish there.
 3. If there's none, the earliest such item that can be split there is, as late as possible. If there's none of those either, the frame is closed.
-4. At the end, a split is undone if the frame with the next fragment has room for both.
+4. At the end, a split is undone if the frame with the next fragment has room for both. The room that this frees stays empty, even if a later item would fit there.
 
 It looks ahead in each item, so a cut never leads to more small fragments than the item's split points force. One stream gets the fewest frames possible without small fragments, if its items can be sent that way. For several streams that problem is NP-hard, and the plan may not have the fewest. It can help to list a large item that can be split after the others, so that it fills their gaps.
 

@@ -1,4 +1,5 @@
 # Reviews
+The owner has since settled all five questions below. README.md now gives a busy queue's peak cost, and the `:too_large` message names the waiting items. The rest stays as it was, and README.md describes the behavior in questions 1, 4 and 5.
 
 ## 2027-01-07, second review, at 0397ad1
 **No bug was found.** The four questions of the first review, below, are still open, and this one adds a fifth.

@@ -51,6 +51,15 @@ test "a needless split is undone, whichever item is urgent" {
   expect frames_of([urgent(whole(60, 2)), urgent(splittable(40, 1))]) == "0:0..60@0 | 1:0..40@0"
 }
 
+test "the room that an undone split frees stays empty" {
+  expect frames_of([urgent(whole(50, 1)), urgent(splittable(90, 2)), whole(25, 3)])
+    == "0:0..50@0 | 1:0..90@0 | 2:0..25@0"
+
+  var queue = queue_of(format, [splittable(90, 1), whole(25, 2)])
+  batch = queue.take(1, used: 60)
+  expect not batch.is_topped_up and sketch(batch.plan) == "0:0..90" and waiting(queue) == (1, 25)
+}
+
 test "a ping passes a file that's partly sent, which carries on from where it stopped" {
   var queue = Queue(Format { capacity: 1200, header_size: 16, alignment: 4, min_fragment: 32 })
   queue.add(splittable(1_048_576, 1))
