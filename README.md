@@ -148,7 +148,7 @@ A queue's memory follows what's waiting, but a busy one takes much more than one
 - **For memory,** allow 700 bytes for an item, or 1,000 bytes if any are urgent, and 40 bytes for each point that it lists. Then add 50 MB for the process, which holds on to some freed memory. Your own data is extra, and so are the frames that a take returns, at about 260 bytes for each frame of one piece.
 - **For the slowest call,** allow 0.5 s for a million items, or 1 s if any are urgent, and in proportion for other backlogs. A take of very many pieces, or an add with very many points, needs time for those too.
 
-These are the highest figures that were seen, rounded up. An item costs the most when the backlog is just past a power of two.
+The table has the highest figures that were seen, with a margin that's wider for the times, since they vary more. An item costs the most when the backlog is just past a power of two.
 
 | Most items waiting | Peak memory | Slowest call | Peak, with urgent items | Slowest, with urgent items |
 |-:|-:|-:|-:|-:|
