@@ -1,5 +1,5 @@
 import framefill { Format, Item, pack }
-import ./helpers { sketch }
+import ./helpers { frames_of, sketch }
 
 const format = Format { capacity: 100, header_size: 10, min_fragment: 5 }
 
@@ -21,4 +21,25 @@ test "padding counts when fragments are joined" {
   aligned = Format { ..format, alignment: 8 }
   expect sketch(pack(aligned, splittable([46, 46, 30]))) == "0:0..46 | 1:0..46 2:0..30"
   expect sketch(pack(aligned, splittable([46, 47, 30]))) == "0:0..46 1:0..30 | 1:30..47 2:0..30"
+}
+
+test "a split is kept if the next fragment's frame has no room, even though it saves no frame" {
+  items = [
+    Item { size: 50 },
+    Item { size: 50, splits: :anywhere },
+    Item { size: 40 },
+    Item { size: 40 },
+  ]
+  expect frames_of(Format { ..format, min_fragment: 10 }, items)
+    == "0:0..50@0 1:0..30@60 | 1:30..50@0 2:0..40@30 | 3:0..40@0"
+}
+
+test "a split is undone even if a frame lies between its fragments" {
+  items = [
+    Item { size: 50, stream: 1 },
+    Item { size: 80, stream: 1 },
+    Item { size: 60, stream: 2, splits: :anywhere },
+  ]
+  expect frames_of(Format { ..format, min_fragment: 10 }, items)
+    == "0:0..50@0 | 1:0..80@0 | 2:0..60@0"
 }

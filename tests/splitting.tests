@@ -1,5 +1,5 @@
-import framefill { Format, Item, Misfit, PackError, Splits, pack }
-import ./helpers { sketch }
+import framefill { Format, Item, Misfit, PackError, Splits, pack, pack_what_fits }
+import ./helpers { frames_of, sketch }
 
 const usual = Format { capacity: 100, header_size: 10, min_fragment: 20 }
 
@@ -36,6 +36,13 @@ test "by default, a fragment is small if it's shorter than its header" {
 test "a small fragment that can't be avoided doesn't keep an item out" {
   expect alone(usual, 181, :multiples_of(90)) == "0:0..90 | 0:90..180 | 0:180..181"
   expect alone(Format { ..usual, min_fragment: 500 }, 100, :anywhere) == "0:0..90 | 0:90..100"
+}
+
+test "a small fragment that can't be avoided isn't shortened to fit a gap" {
+  strict = Format { ..usual, min_fragment: 60 }
+  long = Item { size: 91, splits: :anywhere }
+  expect frames_of(strict, [Item { size: 30 }, long]) == "0:0..30@0 | 1:0..90@0 | 1:90..91@0"
+  expect frames_of(strict, [Item { size: 20 }, long]) == "0:0..20@0 1:0..60@30 | 1:60..91@0"
 }
 
 test "an item can never fit if its step doesn't" {
@@ -78,6 +85,20 @@ test "one small fragment that's forced doesn't let others in" {
 test "a misfit names the first stretch that's too long" {
   expect pack(usual, [Item { size: 400, splits: :at([300, 50, 141]) }]) fails :never_fit([misfit])
     and misfit == Misfit { item: 0, start: 50, end: 141 }
+}
+
+test "if a header doesn't fit, each item's misfit is its first stretch" {
+  (plan, misfits) = pack_what_fits(Format { capacity: 8, header_size: 10 }, [
+    Item { size: 0 },
+    Item { size: 5, splits: :anywhere },
+    Item { size: 5, splits: :multiples_of(2) },
+    Item { size: 5, splits: :at([3]) },
+    Item { size: 5 },
+  ])
+
+  expect plan.frames.is_empty()
+  expect misfits.map(misfit => "{misfit.item}:{misfit.start}..{misfit.end}").join(" ")
+    == "0:0..0 1:0..1 2:0..2 3:0..3 4:0..5"
 }
 
 test "a point past the item's end is refused" {

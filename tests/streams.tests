@@ -1,11 +1,18 @@
 import framefill { Format, Item, pack, pack_what_fits }
-import ./helpers { sketch }
+import ./helpers { frames_of, sketch }
 
 const format = Format { capacity: 100, header_size: 10, min_fragment: 20 }
 
 test "another stream fills a gap, but a later item of the same stream doesn't" {
   items = [Item { size: 60 }, Item { size: 60 }, Item { size: 5 }, Item { size: 15, stream: 7 }]
   expect sketch(pack(format, items)) == "0:0..60 3:0..15 | 1:0..60 2:0..5"
+}
+
+test "streams whose numbers differ only in their high bits are different streams" {
+  first = Item { size: 60, stream: 1 }
+  items = [first, first, Item { size: 15, stream: (1 << 32) + 1 }]
+  expect frames_of(Format { ..format, min_fragment: 10 }, items)
+    == "0:0..60@0 2:0..15@70 | 1:0..60@0"
 }
 
 test "a whole item from another stream is preferred to a split" {

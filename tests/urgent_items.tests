@@ -1,5 +1,5 @@
-import framefill { Format, Item, Misfit, Queue, pack, pack_what_fits }
-import ./helpers { queue_of, sketch, sketch_with_offsets, waiting }
+import framefill { Format, Item, Misfit, Queue, Usage, pack, pack_what_fits }
+import ./helpers { frames_of, queue_of, sketch, sketch_with_offsets, waiting }
 import ./workloads { with_urgent_items, workload }
 
 const format = Format { capacity: 100, header_size: 10 }
@@ -9,14 +9,6 @@ fn whole(size: Size, stream: Int) -> Item { Item { size, stream } }
 fn splittable(size: Size, stream: Int) -> Item { Item { size, stream, splits: :anywhere } }
 fn urgent(item: Item) -> Item { Item { ..item, is_urgent: true } }
 
-// The frames that the items get, both at once and from a queue in one plain take.
-fn frames_of(items: [Item]) -> Text {
-  plan = pack(format, items)
-  var queue = queue_of(format, items)
-  expect queue.take(all).plan == plan
-  sketch_with_offsets(plan)
-}
-
 // The pieces that go into a frame with 60 bytes used.
 fn top_up(edit queue: Queue) -> Text {
   batch = queue.take(0, used: 60)
@@ -25,34 +17,35 @@ fn top_up(edit queue: Queue) -> Text {
 }
 
 test "an urgent item goes ahead of an earlier ordinary one" {
-  expect frames_of([splittable(250, 1), urgent(whole(20, 2))])
+  expect frames_of(format, [splittable(250, 1), urgent(whole(20, 2))])
     == "1:0..20@0 0:0..60@30 | 0:60..150@0 | 0:150..240@0 | 0:240..250@0"
-  expect frames_of([splittable(250, 1), whole(20, 2)])
+  expect frames_of(format, [splittable(250, 1), whole(20, 2)])
     == "0:0..90@0 | 0:90..180@0 | 0:180..250@0 | 1:0..20@0"
 }
 
 test "ordinary items get the gaps that no urgent item can use" {
-  expect frames_of([whole(30, 1), urgent(whole(60, 2)), urgent(whole(50, 3)), whole(15, 4)])
+  expect frames_of(format, [whole(30, 1), urgent(whole(60, 2)), urgent(whole(50, 3)), whole(15, 4)])
     == "1:0..60@0 3:0..15@70 | 2:0..50@0 0:0..30@60"
 }
 
 test "an urgent item is split in a gap where an ordinary one could finish" {
-  expect frames_of([whole(20, 1), urgent(whole(50, 2)), urgent(splittable(200, 3))])
+  expect frames_of(format, [whole(20, 1), urgent(whole(50, 2)), urgent(splittable(200, 3))])
     == "1:0..50@0 2:0..30@60 | 2:30..120@0 | 2:120..200@0 | 0:0..20@0"
 }
 
 test "an urgent item that can finish in a gap comes before an earlier one that can be split" {
-  expect frames_of([urgent(whole(50, 1)), urgent(splittable(90, 2)), urgent(whole(30, 3))])
+  expect frames_of(format, [urgent(whole(50, 1)), urgent(splittable(90, 2)), urgent(whole(30, 3))])
     == "0:0..50@0 2:0..30@60 | 1:0..90@0"
 }
 
 test "a needless split is undone, whichever item is urgent" {
-  expect frames_of([splittable(40, 1), urgent(whole(60, 2))]) == "1:0..60@0 | 0:0..40@0"
-  expect frames_of([urgent(whole(60, 2)), urgent(splittable(40, 1))]) == "0:0..60@0 | 1:0..40@0"
+  expect frames_of(format, [splittable(40, 1), urgent(whole(60, 2))]) == "1:0..60@0 | 0:0..40@0"
+  expect frames_of(format, [urgent(whole(60, 2)), urgent(splittable(40, 1))])
+    == "0:0..60@0 | 1:0..40@0"
 }
 
 test "the room that an undone split frees stays empty" {
-  expect frames_of([urgent(whole(50, 1)), urgent(splittable(90, 2)), whole(25, 3)])
+  expect frames_of(format, [urgent(whole(50, 1)), urgent(splittable(90, 2)), whole(25, 3)])
     == "0:0..50@0 | 1:0..90@0 | 2:0..25@0"
 
   var queue = queue_of(format, [splittable(90, 1), whole(25, 2)])
@@ -78,6 +71,18 @@ test "an urgent item starts a topped-up frame, if a piece of it may go there" {
 
   var split = queue_of(format, [urgent(splittable(80, 1)), urgent(whole(20, 2))])
   expect top_up(edit split) == "0:0..30@60"
+}
+
+test "an urgent item tops up an aligned frame at a listed point, and finishes ahead of a backlog" {
+  aligned = Format { capacity: 100, header_size: 8, alignment: 4, min_fragment: 16 }
+  listed = Item { size: 120, stream: 2, splits: :at([80, 40, 80]) }
+  var queue = queue_of(aligned, [splittable(200, 1), urgent(listed)])
+  batch = queue.take(0, used: 45)
+  expect batch.is_topped_up and sketch_with_offsets(batch.plan) == "1:0..40@48"
+  expect batch.plan.frames[0].usage == Usage { payload: 40, headers: 8, padding: 3, unused: 4 }
+
+  for _ in 0..20 { queue.add(whole(90, 3)) }
+  expect sketch_with_offsets(queue.take(1).plan) == "1:40..120@0" and waiting(queue) == (21, 2000)
 }
 
 test "if it may not, the frame is filled as a gap is, and not from the earliest ordinary item" {
@@ -125,6 +130,15 @@ test "later urgent items keep passing one that's behind an ordinary item of its 
 test "an ordinary item isn't hurried by an urgent one before it in its stream" {
   items = [whole(90, 1), urgent(whole(90, 2)), whole(90, 2)]
   expect sketch(pack(format, items)) == "1:0..90 | 0:0..90 | 2:0..90"
+}
+
+test "marks can cost a frame, and so make a plan too large" {
+  unit = 1 << 49
+  scaled = Format { capacity: 100 * unit, header_size: 10 * unit }
+  first = [whole(50 * unit, 1), splittable(90 * unit, 2)]
+  others = [whole(25 * unit, 3)] + List.filled(161, whole(90 * unit, 3))
+  expect pack(scaled, first + others).frames.size == 163
+  expect pack(scaled, first.map(urgent) + others) fails :too_large
 }
 
 test "with any marks, one plain take gives pack's plan, and the same items are left out" {

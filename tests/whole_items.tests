@@ -1,5 +1,5 @@
 import framefill { Format, Item, Misfit, Usage, pack, pack_what_fits }
-import ./helpers { sketch }
+import ./helpers { frames_of, sketch }
 
 const format = Format { capacity: 100, header_size: 10 }
 
@@ -18,6 +18,11 @@ test "items share a frame only if their headers fit too" {
 
 test "an empty item still costs a header" {
   expect sketch(pack(format, of_sizes([80, 0, 0]))) == "0:0..80 1:0..0 | 2:0..0"
+}
+
+test "with no header, an empty item fits at the very end of a full frame" {
+  expect frames_of(Format { ..format, header_size: 0, min_fragment: 10 }, of_sizes([100, 0, 1]))
+    == "0:0..100@0 1:0..0@100 | 2:0..1@0"
 }
 
 test "a plan's usage is the total of its frames'" {
