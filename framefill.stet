@@ -18,6 +18,7 @@ import ./planner/past { Past }
 import ./planner/rejoin
 import ./planner/schedule
 import ./planner/sequence
+import ./planner/takes { Take }
 import ./rules { Traffic }
 
 part queue, planner/proofs/queue
@@ -241,8 +242,10 @@ fn plan_frames(
     error is :too_large and rules.is_justified(format, items, error)
   }
 
-  filled = schedule.fill_frames(format, items, cutters) else fail :too_large
-  drafts = rejoin.undo_needless_splits(format, proof_only(items), proof_only([]), filled)
+  new_frames = schedule.fill_frames(format, items, cutters) else fail :too_large
+  var filled = Take { new_frames }
+  rejoin.undo_needless_splits(format, proof_only(items), proof_only([]), edit filled)
+  drafts = filled.new_frames
   frames = drafts.map(draft => draft.lay_out())
 
   proof outcome.keeps_the_rules(format, items, misfits, drafts, frames)

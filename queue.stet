@@ -158,14 +158,12 @@ pub fn Queue.take(
   capacity = @format.capacity
   if used is some(bytes) and bytes > capacity { fail Overfull { used: bytes, capacity } }
 
-  // Past the last aligned offset, not even an empty piece has a place.
-  open = if used is some(bytes) and bytes <= @format.usable_size() { used } else { none }
-  drafts = @backlog.take(@format, @past, most_frames, open, will_top_up)
-  @past = proof_only(@past.after(drafts))
+  filled = @backlog.take(@format, @past, most_frames, used, will_top_up)
+  @past = proof_only(@past.after(filled.drafts()))
   @backlog.trim(@past)
 
-  batch = lay_out(proof_only(@format), drafts, open)
-  proof take_counts_its_bytes(@backlog, old @past, @sent, drafts, batch.plan)
+  batch = lay_out(proof_only(@format), filled, proof_only(used))
+  proof take_counts_its_bytes(@backlog, old @past, @sent, filled.drafts(), batch.plan)
   @sent = proof_only(@sent + rules.as_sent(batch.plan))
   @bytes_left -= batch.plan.usage.payload
   proof traffic_keeps_the_rules(@backlog, @past, @sent)
@@ -176,25 +174,26 @@ pub fn Queue.take(
   batch
 }
 
-// Leaves out the draft for a partly filled frame, if that got no piece.
-fn lay_out(format: ProofOnly<Format>, drafts: [Draft], used: Size?) -> Batch {
-  proved require backlog.make_a_take(format, drafts, used)
+// Gives each piece its offset, and counts the bytes.
+fn lay_out(format: ProofOnly<Format>, filled: Take, used: ProofOnly<Size?>) -> Batch {
+  proved require filled.suits(format, used) and filled.bytes(format) <= most_bytes
   claim rules.has_sound_batch(format, used, result) and rules.has_no_empty_frame(result.plan)
-  claim rules.new_frames(result) == drafts.size - Int(used is not none)
-  claim carry_the_same(rules.as_sent(result.plan), outcome.parts_of(drafts))
+  claim rules.new_frames(result) == filled.new_frames.size
+  claim carry_the_same(rules.as_sent(result.plan), outcome.parts_of(filled.drafts()))
   claim result.plan.usage.payload
     == rules.as_sent(result.plan).sum(piece => piece.end - piece.start)
 
-  is_topped_up = used is not none and not drafts[0].parts.is_empty()
-  first = Int(used is not none and not is_topped_up)
-  frames = drafts[first..].map(draft => draft.lay_out())
+  is_topped_up = filled.top_up is not none
+  var frames = List<Frame>()
+  frames.reserve(Int(is_topped_up) + filled.new_frames.size)
+  if filled.top_up is some(draft) { frames.push(draft.lay_out()) }
+  for draft in filled.new_frames { frames.push(draft.lay_out()) }
 
   prove every at, frame in frames {
     rules.is_sound_frame(format, frame, if at == 0 and is_topped_up { used else 0 } else { 0 })
   }
 
-  proof outcome.same_in_a_row(frames, drafts[first..])
-  prove outcome.parts_of(drafts[first..]) == outcome.parts_of(drafts)
+  proof outcome.same_in_a_row(frames, filled.drafts())
   proof outcome.bytes_add_up(frames[Int(is_topped_up)..], format.capacity)
   proof payloads_add_up(frames)
   Batch { plan: Plan { usage: total_usage(frames), frames }, is_topped_up }

@@ -7,6 +7,7 @@ import ./past { Past }
 import ./rejoin
 import ./schedule
 import ./sequence { weight_of }
+import ./takes { Take }
 
 part proofs/backlog
 
@@ -56,28 +57,7 @@ fn Backlog.push(edit self, take added: Cutter, is_urgent: Bool, past: ProofOnly<
   @cutters.push(added)
 }
 
-// They're the drafts of one take, and an Int can count the bytes of those that aren't empty.
-pub spec fn make_a_take(format: Format, drafts: [Draft], used: Size?) -> Bool {
-  drafts.size >= Int(used is not none)
-    and (every at, draft in drafts {
-      draft.format == format
-        and if at == 0 and used is some(bytes) {
-          draft.used == bytes
-        } else {
-          draft.used == 0 and draft.parts.size > 0
-        }
-    })
-    and (drafts.size - Int(used is not none)) * format.capacity
-        + (if used is some(bytes) and drafts[0].parts.size > 0 {
-          format.capacity - bytes
-        } else {
-          0
-        })
-      <= most_bytes
-}
-
-// Fills the frames of one take. If some bytes are used, the first draft tops up their frame, and
-// may be empty.
+// Fills the frames of one take. If the caller has a partly filled frame, `used` is its used bytes.
 pub fn Backlog.take(
   edit self,
   format: Format,
@@ -85,69 +65,95 @@ pub fn Backlog.take(
   most_frames: Size,
   used: Size?,
   will_top_up: Bool,
-) -> List<Draft> {
-  proved require @tracks(past) and format == past.format
-  proved require (used else 0) <= format.capacity - format.capacity % format.alignment
-  claim @tracks(past.after(result)) and make_a_take(format, result, used)
-  claim result.size - Int(used is not none) <= most_frames
-  claim result.size - Int(used is not none) == most_frames
+) -> Take {
+  proved require @tracks(past) and format == past.format and (used else 0) <= format.capacity
+  claim @tracks(past.after(result.drafts())) and result.suits(format, used)
+  claim result.new_frames.size <= most_frames and result.bytes(format) <= most_bytes
+  claim result.new_frames.size == most_frames
     or @heads.unfinished == 0
-    or (result.size + 1) * format.capacity - (used else 0) > most_bytes
+    or (result.new_frames.size + 2) * format.capacity - (used else format.capacity) > most_bytes
 
-  wanted = min(most_frames, most_bytes / format.capacity)
-  var drafts = List<Draft>(), allowed = wanted
-  if used is some(bytes) {
-    drafts.push(@fill_frame(format, past, bytes))
-    if not drafts[0].parts.is_empty() {
-      allowed = min(wanted, (most_bytes - (format.capacity - bytes)) / format.capacity)
-    }
+  var filled = Take {}
+  if used is some(bytes) { filled.top_up = @fill_top_up(format, past, bytes) }
+  @fill_new_frames(format, past, edit filled, min(most_frames, filled.most_countable(format)))
+  if will_top_up { return filled }
+
+  is_cut_short = filled.new_frames.size < most_frames and @heads.unfinished > 0
+  if is_cut_short and @trade_top_up_for_a_frame(format, past, filled) is some(longer) {
+    return longer
   }
 
-  count = drafts.size + allowed
-  @fill_frames(format, past, proof_only(used), edit drafts, count)
-  prove (drafts.size - Int(used is not none)) * format.capacity <= allowed * format.capacity
-  prove make_a_take(format, drafts, used)
-  if will_top_up { return drafts }
-
-  // The topped-up frame's bytes can cost a new frame, but not if undoing splits then empties it.
-  // Only a take of about 2^63 bytes gets here, so it can afford to try that on a copy.
-  if allowed < wanted and drafts.size == count {
-    var trial = copy self, longer = copy drafts
-    trial.fill_frames(format, past, proof_only(used), edit longer, count + 1)
-    joined = undo_splits(format, proof_only(trial), past, proof_only(used), longer)
-    if joined[0].parts.is_empty() {
-      prove (joined.size - 1) * format.capacity <= wanted * format.capacity
-      self = trial
-      return joined
-    }
-  }
-
-  undo_splits(format, proof_only(self), past, proof_only(used), drafts)
+  undo_splits(format, proof_only(self), past, edit filled)
+  filled
 }
 
-// Fills new frames until there are this many drafts, or nothing is left.
-fn Backlog.fill_frames(
+// Fills what's left of a partly filled frame. Returns none if it gets no piece.
+fn Backlog.fill_top_up(edit self, format: Format, past: ProofOnly<Past>, used: Size) -> Draft? {
+  proved require @tracks(past) and format == past.format
+  claim @is_partway_through(past, Take { top_up: result })
+  claim if result is some(draft) { draft.used == used }
+
+  // Past the last aligned offset, not even an empty piece has a place.
+  if used > format.usable_size() { return none }
+  @fill_frame(format, past, used).unless_empty()
+}
+
+// Fills new frames until the take has this many, or nothing is left.
+fn Backlog.fill_new_frames(
   edit self,
   format: Format,
   past: ProofOnly<Past>,
-  used: ProofOnly<Size?>,
-  edit drafts: List<Draft>,
-  count: Int,
+  edit filled: Take,
+  limit: Int,
 ) {
-  proved require @tracks(past.after(drafts)) and carry_on(past, drafts, used)
-  proved require format == past.format and drafts.size <= count
-  claim @tracks(past.after(drafts)) and carry_on(past, drafts, used)
-  claim old drafts.size <= drafts.size <= count and (drafts.size == count or @heads.unfinished == 0)
-  claim identical(drafts[..old drafts.size], old drafts)
+  proved require @is_partway_through(past, filled)
+  proved require format == past.format and filled.new_frames.size <= limit
+  claim @is_partway_through(past, filled) and identical(filled.top_up, old filled.top_up)
+  claim old filled.new_frames.size <= filled.new_frames.size <= limit
+  claim filled.new_frames.size == limit or @heads.unfinished == 0
 
-  while drafts.size < count and @heads.unfinished > 0 {
-    // To the slots, the drafts so far are already part of the past.
-    invariant @tracks(past.after(drafts))
-    invariant carry_on(past, drafts, used)
-    decreases count - drafts.size
+  while filled.new_frames.size < limit and @heads.unfinished > 0 {
+    invariant @is_partway_through(past, filled)
+    decreases limit - filled.new_frames.size
 
-    drafts.push(@fill_frame(format, proof_only(past.after(drafts)), 0))
+    spec before = filled.drafts()
+    filled.new_frames.push(@fill_frame(format, proof_only(past.after(before)), used: 0))
+    spec added = filled.new_frames[filled.new_frames.size - 1]
+    prove identical(filled.drafts(), before + [added])
+    prove sequence.follow_on(past.drafts, before + [added])
   }
+}
+
+// The top-up's bytes can cost a take its last new frame, though undoing splits may then leave
+// nothing in the top-up. If so, this returns the take with that frame, and with its splits undone.
+// If not, it changes nothing. Only a take of about 2^63 bytes is tried, so it can afford a copy.
+fn Backlog.trade_top_up_for_a_frame(
+  edit self,
+  format: Format,
+  past: ProofOnly<Past>,
+  filled: Take,
+) -> Take? {
+  proved require @is_partway_through(past, filled) and format == past.format
+  proved require @heads.unfinished > 0
+  claim if result is some(longer) {
+    @tracks(past.after(longer.drafts()))
+      and longer.suits(format, none)
+      and longer.new_frames.size == filled.new_frames.size + 1
+      and longer.bytes(format) <= most_bytes
+  } else {
+    identical(self, old self)
+  }
+
+  one_more = filled.new_frames.size + 1
+  if one_more > most_bytes / format.capacity { return none }
+
+  var trial = copy self, longer = copy filled
+  trial.fill_new_frames(format, past, edit longer, one_more)
+  undo_splits(format, proof_only(trial), past, edit longer)
+  if longer.top_up is not none { return none }
+
+  self = trial
+  longer
 }
 
 fn Backlog.fill_frame(edit self, format: Format, past: ProofOnly<Past>, used: Size) -> Draft {
@@ -185,22 +191,15 @@ fn undo_splits(
   format: Format,
   backlog: ProofOnly<Backlog>,
   past: ProofOnly<Past>,
-  used: ProofOnly<Size?>,
-  take drafts: List<Draft>,
-) -> List<Draft> {
-  proved require backlog.tracks(past.after(drafts))
-    and carry_on(past, drafts, used)
-    and format == past.format
-  claim backlog.tracks(past.after(result)) and result.size == old drafts.size
-  claim every at, draft in result {
-    draft.format == format and rejoin.stands_for(past.items, past.limits(), draft, (old drafts)[at])
-  }
+  edit filled: Take,
+) {
+  proved require backlog.is_partway_through(past, filled) and format == past.format
+  claim backlog.tracks(past.after(filled.drafts()))
+  claim filled.suits(format, (old filled).top_up?.used)
+  claim filled.new_frames.size == old filled.new_frames.size
 
-  joined =
-    rejoin.undo_needless_splits(format, proof_only(past.items), proof_only(past.drafts), drafts)
-  proof joining_changes_nothing(backlog, past, old drafts, joined)
-
-  joined
+  rejoin.undo_needless_splits(format, proof_only(past.items), proof_only(past.drafts), edit filled)
+  proof joining_changes_nothing(backlog, past, (old filled).drafts(), filled.drafts())
 }
 
 // Gives memory back once most of the items are finished. Those pay for the time that it takes.

@@ -22,7 +22,7 @@ pub type Draft {
   claim rules.first_offset(@format, @used) + space_for(@format, @parts) + @free
     == @format.capacity - @format.capacity % @format.alignment
 
-pub fn Draft.new(format: Format, used: Size = 0) -> Draft {
+pub fn Draft.new(format: Format, used: Size) -> Draft {
   proved require used <= format.capacity - format.capacity % format.alignment
 
   Draft { format, used, parts: [], free: format.usable_size() - used.round_up(format.alignment) }
@@ -37,6 +37,10 @@ pub fn Draft.add(edit self, part: Part) {
 
   @parts.push(part)
   @free -= @format.footprint(part.size())
+}
+
+pub fn Draft.unless_empty(take self) -> Draft? {
+  if @parts.is_empty() { none } else { self }
 }
 
 // Joins an item's previous fragment to the front of the part at this index, if there's room.

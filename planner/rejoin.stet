@@ -5,13 +5,14 @@
 // header. The item still finishes in the same frame, so no stream's order changes.
 //
 // No new frame is left empty. Its first piece was the longest that a frame could hold, so it can't
-// be joined to anything. A frame that was topped up may lose all of its pieces.
+// be joined to anything. A top-up may lose all of its pieces, and is then dropped.
 import ../framefill { Format, Item }
 import ../rules
 import ./cuts
 import ./cutter { Limits, limits_of }
 import ./draft { Draft, Part, space_for }
 import ./sequence { comes_before, weight_in, weight_of }
+import ./takes { Take }
 
 part proofs/rejoin
 
@@ -22,59 +23,72 @@ pub fn undo_needless_splits(
   format: Format,
   items: ProofOnly<[Item]>,
   past: ProofOnly<[Draft]>,
-  take drafts: List<Draft>,
-) -> List<Draft> {
+  edit filled: Take,
+) {
   spec limits = limits_of(format)
-  spec all = past + old drafts
-  proved require sequence.keep_the_rules(format, items, past + drafts)
-    and sequence.follow_on(past, drafts)
-  claim sequence.keep_the_rules(format, items, past + result) and result.size == old drafts.size
-  claim every item: Size { weight_of(result, item) == weight_of(old drafts, item) }
-  claim every at, draft in result { stands_for(items, limits, draft, (old drafts)[at]) }
+  spec drafts = (old filled).drafts()
+  spec all = past + drafts
+  proved require sequence.keep_the_rules(format, items, past + filled.drafts())
+    and sequence.follow_on(past, filled.drafts())
+  claim sequence.keep_the_rules(format, items, past + filled.drafts())
+  claim every item: Size { weight_of(filled.drafts(), item) == weight_of(drafts, item) }
+  claim filled.new_frames.size == old filled.new_frames.size
+  claim every at, draft in filled.new_frames {
+    stands_for(items, limits, draft, (old filled).new_frames[at])
+  }
+
+  claim if filled.top_up is some(draft) {
+    (old filled).top_up is some(before)
+      and stands_for(items, limits, draft, before)
+      and draft.parts.size > 0
+  }
 
   // For each item that has been split, where its earliest fragment so far is.
   var settled = List<Draft>(), next_fragment = Map<Size, Place>()
-  while drafts.pop() is some(draft) {
-    invariant drafts.size + settled.size == old drafts.size
-      and identical(drafts, (old drafts)[..drafts.size])
+  while filled.new_frames.pop() is some(draft) {
+    invariant filled.new_frames.size + settled.size == old filled.new_frames.size
+      and identical(filled.drafts(), drafts[..drafts.size - settled.size])
     invariant are_settled(format, items, settled)
     invariant every done in settled { sequence.end_within(done.parts, all) }
     invariant every at, done in settled {
-      stands_for(items, limits, done, (old drafts)[old drafts.size - 1 - at])
+      stands_for(items, limits, done, drafts[drafts.size - 1 - at])
     }
 
-    invariant every waiting in past + drafts { precede_all(items, waiting.parts, settled) }
+    invariant every waiting in past + filled.drafts() { precede_all(items, waiting.parts, settled) }
     invariant every item, next in next_fragment {
-      starts_at(settled, next, item, weight_of(past + drafts, item))
+      starts_at(settled, next, item, weight_of(past + filled.drafts(), item))
     }
 
     invariant every item: Size {
-      weight_of(drafts, item) + weight_of(settled, item) == weight_of(old drafts, item)
+      weight_of(filled.drafts(), item) + weight_of(settled, item) == weight_of(drafts, item)
     }
 
-    decreases drafts.size
+    decreases filled.new_frames.size
 
-    prove identical(draft, (old drafts)[drafts.size])
-    prove identical(draft, all[past.size + drafts.size])
-    prove every at, waiting in past + drafts { identical(waiting, all[at]) }
-    prove every waiting in past + drafts { comes_before(items, waiting.parts, draft.parts) }
-    prove every part in draft.parts { part.start == weight_of(past + drafts, part.item) }
-    settle(
+    spec before = past + filled.drafts()
+    proof comes_next(format, items, past, drafts, filled.drafts(), draft)
+    kept = settle(
       format,
       items,
       proof_only(all),
-      proof_only(past + drafts),
+      proof_only(before),
       draft,
       edit settled,
       edit next_fragment,
     )
+    settled.push(kept)
   }
 
-  spec backward = settled
+  if filled.top_up.take() is some(draft) {
+    proof comes_next(format, items, past, drafts, [], draft)
+    kept = settle(format, items, proof_only(all), past, draft, edit settled, edit next_fragment)
+    filled.top_up = kept.unless_empty()
+  }
+
+  spec backward = if filled.top_up is some(draft) { settled + [draft] } else { settled }
   settled.reverse()
-  prove every item: Size { weight_of(settled, item) == weight_of(backward, item) }
-  proof keep_the_rules_in_turn(format, items, past, old drafts, backward, settled)
-  settled
+  filled.new_frames = settled
+  proof keep_the_rules_in_turn(format, items, past, drafts, backward, filled.drafts())
 }
 
 // The draft is for the same frame as before, and isn't empty if that's a new one.
@@ -84,7 +98,7 @@ pub spec fn stands_for(items: [Item], limits: Limits, draft: Draft, before: Draf
     and if sequence.starts_afresh(items, limits, before) { draft.parts.size > 0 }
 }
 
-// Moves each of a draft's parts to its next fragment if it can, and settles those that are left.
+// Moves each of a draft's parts to its next fragment if it can, and returns a draft of the rest.
 fn settle(
   format: Format,
   items: ProofOnly<[Item]>,
@@ -93,7 +107,7 @@ fn settle(
   draft: Draft,
   edit settled: List<Draft>,
   edit next_fragment: Map<Size, Place>,
-) {
+) -> Draft {
   spec limits = limits_of(format)
   proved require sequence.is_sound(format, items, draft) and sequence.end_within(draft.parts, all)
   proved require every done in settled { sequence.end_within(done.parts, all) }
@@ -107,17 +121,17 @@ fn settle(
     starts_at(settled, next, item, weight_of(earlier, item) + weight_in(draft.parts, item))
   }
 
-  claim are_settled(format, items, settled) and settled.size == old settled.size + 1
-  claim every done in settled { sequence.end_within(done.parts, all) }
-  claim stands_for(items, limits, settled[old settled.size], draft)
-  claim have_same_shape(old settled, settled[..old settled.size])
-  claim every waiting in earlier { precede_all(items, waiting.parts, settled) }
+  claim are_settled(format, items, settled + [result])
+  claim every done in settled + [result] { sequence.end_within(done.parts, all) }
+  claim stands_for(items, limits, result, draft) and have_same_shape(old settled, settled)
+  claim every waiting in earlier { precede_all(items, waiting.parts, settled + [result]) }
   claim every item, next in next_fragment {
-    starts_at(settled, next, item, weight_of(earlier, item))
+    starts_at(settled + [result], next, item, weight_of(earlier, item))
   }
 
   claim every item: Size {
-    weight_of(settled, item) == weight_of(old settled, item) + weight_in(draft.parts, item)
+    weight_of(settled, item) + weight_in(result.parts, item)
+      == weight_of(old settled, item) + weight_in(draft.parts, item)
   }
 
   var kept = Draft(format, draft.used)
@@ -183,7 +197,7 @@ fn settle(
 
   prove every done in kept.parts { done.start == weight_of(earlier, done.item) }
   prove every waiting in earlier { comes_before(items, waiting.parts, kept.parts) }
-  settled.push(kept)
+  kept
 }
 
 // Joins a part to the front of its item's next fragment, if that one's frame has room.

@@ -51,7 +51,15 @@ pub fn fill_frames(format: Format, items: [Item], take cutters: List<Cutter>) ->
 
     spec before = drafts
     drafts.push(
-      fill_frame(format, proof_only(items), limits, proof_only(drafts), edit cutters, edit heads)
+      fill_frame(
+        format,
+        proof_only(items),
+        limits,
+        proof_only(drafts),
+        edit cutters,
+        edit heads,
+        used: 0,
+      )
     )
     proof sequence.one_more(format, items, before, drafts[before.size])
     proof work.closing_keeps_it(items, limits, before, drafts[before.size])
@@ -76,7 +84,7 @@ pub fn fill_frame(
   earlier: ProofOnly<[Draft]>,
   edit cutters: [Cutter],
   edit heads: Heads,
-  used: Size = 0,
+  used: Size,
 ) -> Draft {
   proved require limits == limits_of(format) and agree(cutters, heads, items, limits)
   proved require used <= format.capacity - format.capacity % format.alignment

@@ -48,7 +48,7 @@ pub spec fn is_sound(format: Format, items: [Item], draft: Draft) -> Bool {
   draft.format == format and suit_a_frame(items, limits_of(format), draft.parts)
 }
 
-// It's for a new frame, and has a first part that can't be made longer.
+// Its frame had no bytes used, and it has a first part that can't be made longer.
 pub spec fn starts_afresh(items: [Item], limits: Limits, draft: Draft) -> Bool {
   draft.used == 0 and draft.parts.size > 0 and is_full_length(items, limits, draft.parts[0])
 }

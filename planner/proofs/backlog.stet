@@ -32,16 +32,13 @@ spec fn is_current(each: Cutter, past: Past) -> Bool {
     }
 }
 
-// The drafts that are being filled carry on from the past, and only the first can top up a frame.
-spec fn carry_on(past: Past, drafts: [Draft], used: Size?) -> Bool {
-  sequence.follow_on(past.drafts, drafts)
-    and drafts.size >= Int(used is not none)
-    and every at, draft in drafts {
-      if at == 0 and used is some(bytes) {
-        draft.used == bytes
-      } else {
-        sequence.starts_afresh(past.items, past.limits(), draft)
-      }
+// The take has been filled from this backlog, after the past, and no split has been undone yet.
+spec fn Backlog.is_partway_through(self, past: Past, filled: Take) -> Bool {
+  @tracks(past.after(filled.drafts()))
+    and sequence.follow_on(past.drafts, filled.drafts())
+    and filled.suits(past.format, filled.top_up?.used)
+    and every draft in filled.new_frames {
+      sequence.starts_afresh(past.items, past.limits(), draft)
     }
 }
 

@@ -50,6 +50,27 @@ spec fn have_same_shape(before: [Draft], after: [Draft]) -> Bool {
   }
 }
 
+// The draft comes just after the unsettled ones, which are the first of the take's.
+proof fn comes_next(
+  format: Format,
+  items: [Item],
+  past: [Draft],
+  drafts: [Draft],
+  unsettled: [Draft],
+  draft: Draft,
+) {
+  require sequence.keep_the_rules(format, items, past + drafts), sequence.follow_on(past, drafts)
+  require unsettled.size < drafts.size, identical(unsettled, drafts[..unsettled.size])
+  require identical(draft, drafts[unsettled.size])
+  claim sequence.is_sound(format, items, draft) and sequence.end_within(draft.parts, past + drafts)
+  claim every waiting in past + unsettled { comes_before(items, waiting.parts, draft.parts) }
+  claim every part in draft.parts { part.start == weight_of(past + unsettled, part.item) }
+
+  all = past + drafts
+  prove identical(draft, all[past.size + unsettled.size])
+  prove every at, waiting in past + unsettled { identical(waiting, all[at]) }
+}
+
 // Turned round and put after the past, the settled drafts keep the rules that the first ones did.
 proof fn keep_the_rules_in_turn(
   format: Format,
@@ -64,9 +85,11 @@ proof fn keep_the_rules_in_turn(
   require identical(settled, backward.reversed())
   require every waiting in past { precede_all(items, waiting.parts, backward) }
   require every done in backward { sequence.end_within(done.parts, past + drafts) }
-  require every item: Size { weight_of(settled, item) == weight_of(drafts, item) }
+  require every item: Size { weight_of(backward, item) == weight_of(drafts, item) }
   claim sequence.keep_the_rules(format, items, past + settled)
+  claim every item: Size { weight_of(settled, item) == weight_of(drafts, item) }
 
+  prove every item: Size { weight_of(settled, item) == weight_of(backward, item) }
   prove every draft in past {
     every later in settled { comes_before(items, draft.parts, later.parts) }
   }
