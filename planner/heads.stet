@@ -1,15 +1,15 @@
 // Keeps track of which items may be sent next, and finds one for a gap.
 import ../framefill { Item }
+import ./chooser { Chooser }
 import ./cutter { Cutter, Limits, largest_size }
-import ./needs { Needs, absent }
 import ./urgent { Urgent }
+
+part proofs/heads
 
 // The first unfinished item of each stream, by its cutter's index. No other item can be chosen,
 // even if it's urgent, which is what keeps each stream in order.
 pub type Heads {
-  // The room that each needs for all that it has left, and for its shortest piece.
-  whole: Needs,
-  partial: Needs,
+  chooser: Chooser,
   // The urgent items are in here too. It's made for the first one, so that others don't pay for it.
   urgent: Urgent?,
   next_in_stream: List<Size?>,
@@ -19,96 +19,12 @@ pub type Heads {
 }
   claim @unfinished == @finished.count(is_finished => not is_finished)
 
-// This item isn't finished, and the earlier ones of its stream are.
-pub spec fn Heads.has(self, index: Int) -> Bool { is_head(@streams, @finished, index) }
-
-pub spec fn is_head(streams: [Int], finished: [Bool], index: Int) -> Bool {
-  0 <= index < streams.size == finished.size
-    and not finished[index]
-    and every earlier in 0..index { streams[earlier] != streams[index] or finished[earlier] }
-}
-
-// The least room in which an item would be chosen.
-pub spec fn Heads.need(self, index: Int) -> Int {
-  min(@whole.row().get(index) else absent, @partial.row().get(index) else absent)
-}
-
-// The item is finished or its cutter can go on, and it's only chosen for a room that it can use.
-pub spec fn Heads.is_up_to_date(
-  self,
-  index: Int,
-  cutter: Cutter,
-  items: [Item],
-  limits: Limits,
-) -> Bool {
-  0 <= index < @finished.size
-    and (@finished[index] or cutter.suits(items, limits))
-    and if @has(index) {
-      cutter.accepts(items, limits, @need(index)) and @need(index) <= limits.max_payload
-    }
-}
-
-pub spec fn Heads.is_sound(self) -> Bool {
-  @streams.size == @finished.size <= @whole.row().size == @partial.row().size
-    and are_links(@next_in_stream, @streams)
-    and finish_in_order(@streams, @finished)
-    and @urgent_copy_is_right(@finished.size)
-    and every index in 0..@whole.row().size {
-      if @has(index) {
-        @whole.row()[index] <= largest_size
-      } else {
-        @whole.row()[index] == absent and @partial.row()[index] == absent
-      }
-    }
-}
-
-// The urgent items are among the first so many, and both copies of their needs are the same.
-spec fn Heads.urgent_copy_is_right(self, count: Int) -> Bool {
-  if @urgent is some(urgent) {
-    every place, index in urgent.indexes {
-      index < count <= @whole.row().size == @partial.row().size
-        and urgent.needs_at(place) == (@whole.row()[index], @partial.row()[index])
-    }
-  } else {
-    true
-  }
-}
-
-// Each link leads to the next item of the same stream.
-spec fn are_links(links: [Size?], streams: [Int]) -> Bool {
-  links.size == streams.size and every index, link in links {
-    (if link is some(next) {
-      index < next < streams.size and streams[next] == streams[index]
-    })
-      and every between in index + 1..(link else streams.size) {
-        streams[between] != streams[index]
-      }
-  }
-}
-
-// The map has the last item of each stream.
-pub spec fn are_latest(latest: Map<Int, Size>, streams: [Int]) -> Bool {
-  (every stream, last in latest { last < streams.size and streams[last] == stream })
-    and every index, stream in streams { latest.get(stream) is some(last) and index <= last }
-}
-
-pub spec fn Heads.slots(self) -> Int { @whole.row().size }
-
-spec fn finish_in_order(streams: [Int], finished: [Bool]) -> Bool {
-  streams.size == finished.size and every index in 0..streams.size {
-    every earlier in 0..index {
-      if finished[index] and streams[earlier] == streams[index] { finished[earlier] }
-    }
-  }
-}
-
 // It has no items yet, and room for at least this many.
 pub fn Heads.with_slots(slots: Size) -> Heads {
   claim result.is_sound() and result.slots() >= slots and result.finished.size == 0
 
   var heads = Heads {
-    whole: Needs(slots),
-    partial: Needs(slots),
+    chooser: Chooser(slots),
     urgent: none,
     next_in_stream: [],
     streams: proof_only([]),
@@ -143,7 +59,7 @@ pub fn Heads.new(cutters: [Cutter], items: [Item], limits: Limits) -> Heads {
 pub fn Heads.is_full(self) -> Bool {
   claim result == (@finished.size == @slots())
 
-  @finished.size == @whole.size()
+  @finished.size == @chooser.size()
 }
 
 pub fn Heads.is_urgent(self, index: Size) -> Bool { @urgent is some(urgent) and urgent.has(index) }
@@ -182,7 +98,7 @@ pub fn Heads.push(edit self, cutter: Cutter, is_urgent: Bool, edit latest: Map<I
 }
 
 // The earliest urgent item that may be sent, or else the earliest item.
-fn Heads.earliest(self) -> Size? {
+fn Heads.first_in_line(self) -> Size? {
   proved require @is_sound()
   claim if result is some(index) {
     @has(index)
@@ -194,11 +110,11 @@ fn Heads.earliest(self) -> Size? {
     if @is_urgent(index) and @has(index) { result is some(chosen) and @is_urgent(chosen) }
   }
 
-  @urgent?.earliest() else @whole.first_within(largest_size)
+  @urgent?.earliest() else @chooser.earliest()
 }
 
-// The item that starts a frame. In a new frame that's always the earliest, but a partly filled one
-// may have too little room for it.
+// The item that starts a frame. In a new frame that's always the first in line, but a partly
+// filled one may have too little room for it.
 pub fn Heads.first_for(self, room: Int) -> Size? {
   proved require @is_sound() and room <= largest_size
   claim if result is some(index) {
@@ -207,12 +123,11 @@ pub fn Heads.first_for(self, room: Int) -> Size? {
     @unfinished == 0 or any index in 0..@finished.size { @has(index) and @need(index) > room }
   }
 
-  index = try @earliest()
-  if min(@whole.get(index), @partial.get(index)) <= room { index } else { @best_for(room) }
+  index = try @first_in_line()
+  if @chooser.fits(index, room) { index } else { @best_for(room) }
 }
 
-// The urgent items get the first offer. Within each kind, finishing an item costs no extra header,
-// so that comes before splitting one.
+// The item that gets a gap. The urgent items have the first offer.
 pub fn Heads.best_for(self, room: Int) -> Size? {
   proved require @is_sound() and room <= largest_size
   claim if result is some(index) { @has(index) and @need(index) <= room }
@@ -223,7 +138,7 @@ pub fn Heads.best_for(self, room: Int) -> Size? {
   }
 
   if room < 0 { return none }
-  @urgent?.best_for(room) else @whole.first_within(room) else @partial.first_within(room)
+  @urgent?.best_for(room) else @chooser.best_for(room)
 }
 
 // Notes what an item needs now that a piece has been cut from it.
@@ -266,8 +181,7 @@ pub fn Heads.finish(
 
   // With the next item in first, the trees usually change only near their leaves.
   if @next_in_stream[index] is some(next) { @set_needs(next, cutters[next]) }
-  @whole.remove(index)
-  @partial.remove(index)
+  @chooser.remove(index)
   if edit @urgent is some(urgent) { urgent.remove(index) }
   @finished[index] = true
   @unfinished -= 1
@@ -275,9 +189,8 @@ pub fn Heads.finish(
 
 // With the urgent copy to update, it would otherwise be left as a call in the hottest loops.
 inline fn Heads.set_needs(edit self, index: Size, cutter: Cutter) {
-  proved require index < @whole.row().size and index < @partial.row().size
+  proved require index < @slots()
 
-  @whole.put(index, cutter.rest())
-  @partial.put(index, cutter.least_room)
+  @chooser.put(index, cutter.rest(), cutter.least_room)
   if edit @urgent is some(urgent) { urgent.put(index, cutter.rest(), cutter.least_room) }
 }

@@ -79,7 +79,7 @@ pub fn undo_needless_splits(
     settled.push(kept)
   }
 
-  if filled.top_up.take() is some(draft) {
+  if filled.top_up is some(draft) {
     proof comes_next(format, items, past, drafts, [], draft)
     kept = settle(format, items, proof_only(all), past, draft, edit settled, edit next_fragment)
     filled.top_up = kept.unless_empty()
