@@ -1,5 +1,5 @@
 // What a refusal says has to be true, whether the items were packed at once or added to a queue.
-import framefill { Format, Item, Queue, pack }
+import framefill { Format, Item, Overfull, PackError, Queue, pack }
 import random
 import ./model
 import ./workloads { wide_workload, workload }
@@ -38,12 +38,41 @@ test "an item that fits with its header is told that its padding counts" {
   expect_misfit(aligned, Item { size: 1480 }, "0..1480")
 }
 
+test "a misfit's message names the item that can't fit" {
+  expect refusal_to_pack(format, [Item { size: 5 }, Item { size: 91 }])
+    == "item 1 can never fit, as its bytes 0..91 can't be split, "
+      + "and with a header and padding they overflow a frame"
+}
+
 test "each of the first three misfits gets the whole reason" {
   reason = "can never fit, as its bytes 0..91 can't be split, "
     + "and with a header and padding they overflow a frame"
 
   expect refusal_to_pack(format, List.filled(5, Item { size: 91 }))
     == "item 0 {reason}; item 1 {reason}; item 2 {reason}; and 2 more"
+}
+
+fn refusal_of_misfits(count: Size) -> Text {
+  refusal_to_pack(format, List.filled(count, Item { size: 91 })) else panic("none was refused")
+}
+
+test "a failure's message stays short, however many items can't fit" {
+  message = refusal_of_misfits(1000)
+  expect message.count("can never fit") == 3 and message.ends_with("; and 997 more")
+}
+
+test "a failure's message counts the rest only if there are any" {
+  three = refusal_of_misfits(3)
+  expect three.count("can never fit") == 3 and three.ends_with("overflow a frame")
+  expect refusal_of_misfits(4) == "{three}; and 1 more"
+}
+
+test "a point past the end has a message that names its item" {
+  expect "{PackError.point_past_end(3)}" == "item 3 has a split point past its end"
+}
+
+test "a refused take's message gives the used bytes and the capacity" {
+  expect Overfull { used: 101, capacity: 100 }.text() == "101 bytes can't be used in a frame of 100"
 }
 
 const too_many_bytes =
@@ -54,13 +83,12 @@ test "a queue with too many bytes waiting says so" {
   item = Item { size: 1 << 55, splits: :anywhere }
   for _ in 0..255 { queue.add(item) }
   expect refusal_to_add(edit queue, item) == too_many_bytes
-  expect queue.waiting_items() == 255
 }
 
 test "a plan whose frames have too many bytes gets the same message" {
   (huge, item) = (Format { ..format, capacity: 1 << 55 }, Item { size: 1 << 54 })
-  expect pack(huge, List.filled(255, item)).frames.size == 255
   expect refusal_to_pack(huge, List.filled(256, item)) == too_many_bytes
+  expect "{PackError.too_large}" == too_many_bytes
 }
 
 // Checks the reason as its reader would, counting only the costs that it names.

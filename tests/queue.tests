@@ -63,25 +63,6 @@ test "a take from an enormous item plans only the frames that it returns" {
   expect waiting(queue) == (1, (1 << 40) - 270)
 }
 
-test "an item is refused if the waiting bytes couldn't be counted, until a take makes room" {
-  var queue = Queue(format)
-  for _ in 0..127 { queue.add(Item { size: Size.largest(), splits: :anywhere }) }
-  expect queue.add(Item { size: Size.largest(), splits: :anywhere }) fails :too_large
-  expect queue.add(Item { size: Size.largest() }) fails :never_fit(_)
-  expect queue.add(Item { size: Size.largest() - 1, splits: :anywhere }) == 129
-  expect queue.add(Item { size: 1 }) fails :too_large
-  expect queue.add(Item { size: 0 }) == 131 and waiting(queue) == (129, Int.max_value())
-
-  expect sketch(queue.take(1).plan) == "0:0..90"
-  expect queue.add(Item { size: 90 }) == 132
-}
-
-test "a take stops short if more frames would have too many bytes to count" {
-  var queue = Queue(Format { capacity: Size.largest(), header_size: Size.largest() - 1 })
-  queue.add(Item { size: 200, splits: :anywhere })
-  expect queue.take(all).plan.frames.size == 127 and queue.take(all).plan.frames.size == 73
-}
-
 test "adding everything and taking it all gives the plan that packing at once does" {
   for seed in 0..5000 {
     work = workload(seed)

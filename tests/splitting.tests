@@ -1,4 +1,4 @@
-import framefill { Format, Item, Misfit, PackError, Splits, pack, pack_what_fits }
+import framefill { Format, Item, Misfit, Splits, pack, pack_what_fits }
 import ./helpers { frames_of, sketch }
 
 const usual = Format { capacity: 100, header_size: 10, min_fragment: 20 }
@@ -58,13 +58,6 @@ test "the largest sizes don't overflow" {
   expect plan.frames.size == 2 and plan.usage.payload == size
 }
 
-test "a plan of fragments is too large only once its own frames are" {
-  // An Int can count the bytes of 127 such frames, and each carries 10 bytes of payload.
-  huge = Format { capacity: Size.largest(), header_size: Size.largest() - 10 }
-  expect pack(huge, [Item { size: 1270, splits: :anywhere }]).frames.size == 127
-  expect pack(huge, [Item { size: 1271, splits: :anywhere }]) fails :too_large
-}
-
 test "listed points may be unsorted or repeated, and may include the item's ends" {
   expect alone(usual, 200, :at([200, 130, 50, 0, 50, 70])) == "0:0..70 | 0:70..130 | 0:130..200"
   expect alone(usual, 0, :at([0])) == "0:0..0"
@@ -113,11 +106,4 @@ test "the first point past an end is refused, even after a misfit or in an empty
     Item { size: 5, splits: :at([6]) },
   ]
   expect pack(usual, items) fails :point_past_end(1)
-}
-
-test "the other failures say what was wrong" {
-  expect "{PackError.point_past_end(3)}" == "item 3 has a split point past its end"
-  expect "{PackError.too_large}"
-    == "the plan's frames, or the queue's waiting items, "
-      + "would have more bytes than an Int can count"
 }

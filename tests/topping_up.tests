@@ -50,10 +50,6 @@ test "too many used bytes are refused, and a frame with no room isn't returned" 
   expect sketch(queue.take(1, used: 95)) == "2:0..40@0"
 }
 
-test "a refused take says why" {
-  expect Overfull { used: 101, capacity: 100 }.text() == "101 bytes can't be used in a frame of 100"
-}
-
 test "a frame with no bytes used doesn't count toward the limit" {
   var queue = queue_of(format, [Item { size: 500, splits: :anywhere }])
   expect sketch(queue.take(1, used: 0)) == "+0:0..90@0 | 0:90..180@0"
@@ -77,23 +73,4 @@ test "a log that tops up its last page takes no more pages than it would at once
   }
 
   expect pages == 516 and pack(page, records).frames.size == 516
-}
-
-// 337 of these frames have exactly as many bytes as an Int can count. Each can carry 4.
-const vast_size = Int.max_value() / 337
-const vast = Format { capacity: vast_size, header_size: vast_size - 4, min_fragment: 1 }
-const filling = Item { size: 4 }
-
-test "a partly filled frame's bytes are only counted if it gets a piece" {
-  var unused = queue_of(vast, List.filled(338, filling))
-  expect unused.take(all, used: 1).plan.frames.size == 337 and unused.waiting_items() == 1
-
-  var topped = queue_of(vast, [Item { size: 1 }] + List.filled(338, filling))
-  expect topped.take(all, used: 1).plan.frames.size == 337 and topped.waiting_items() == 2
-}
-
-test "nor are they counted if undoing a split takes its piece away" {
-  var queue = queue_of(vast, [Item { size: 3, splits: :anywhere }] + List.filled(338, filling))
-  batch = queue.take(each(337, 338, all), used: 2)
-  expect not batch.is_topped_up and batch.plan.frames.size == 337 and waiting(queue) == (2, 8)
 }

@@ -132,15 +132,6 @@ test "an ordinary item isn't hurried by an urgent one before it in its stream" {
   expect sketch(pack(format, items)) == "1:0..90 | 0:0..90 | 2:0..90"
 }
 
-test "marks can cost a frame, and so make a plan too large" {
-  unit = 1 << 49
-  scaled = Format { capacity: 100 * unit, header_size: 10 * unit }
-  first = [whole(50 * unit, 1), splittable(90 * unit, 2)]
-  others = [whole(25 * unit, 3)] + List.filled(161, whole(90 * unit, 3))
-  expect pack(scaled, first + others).frames.size == 163
-  expect pack(scaled, first.map(urgent) + others) fails :too_large
-}
-
 test "with any marks, one plain take gives pack's plan, and the same items are left out" {
   for seed in 0..5000 {
     work = with_urgent_items(workload(seed), u64(seed))

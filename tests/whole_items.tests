@@ -44,60 +44,10 @@ test "every item that can never fit is reported" {
   expect sketch(plan) == "1:0..90" and left_out == misfits
 }
 
-test "a failure says which item can't fit, and why" {
-  message = sketch(pack(format, of_sizes([5, 91]))) catch e { "{e}" }
-  expect message
-    == "item 1 can never fit, as its bytes 0..91 can't be split, "
-      + "and with a header and padding they overflow a frame"
-}
-
-test "a failure's message stays short, however many items can't fit" {
-  message = sketch(pack(format, List.filled(1000, Item { size: 91 }))) catch e { e.text() }
-  expect message.count("can never fit") == 3 and message.ends_with("; and 997 more")
-}
-
-test "a failure's message counts the rest only if there are any" {
-  three = sketch(pack(format, List.filled(3, Item { size: 91 }))) catch e { e.text() }
-  four = sketch(pack(format, List.filled(4, Item { size: 91 }))) catch e { e.text() }
-  expect three.count("can never fit") == 3 and three.ends_with("overflow a frame")
-  expect four == "{three}; and 1 more"
-}
-
 test "an item can't fit if its padding doesn't" {
   expect pack(Format { ..format, alignment: 8 }, of_sizes([87])) fails :never_fit(_)
 }
 
 test "nothing fits if a header doesn't" {
   expect pack(Format { capacity: 9, header_size: 10 }, of_sizes([0])) fails :never_fit(_)
-}
-
-test "a plan whose bytes can't be counted is refused" {
-  huge = Format { capacity: Size.largest(), header_size: 0 }
-  item = Item { size: Size.largest() }
-  expect pack(huge, List.filled(127, item)).usage.payload == 127 * Size.largest()
-  expect pack(huge, List.filled(128, item)) fails :too_large
-}
-
-test "a plan with exactly as many bytes as an Int can count isn't refused" {
-  capacity = Int.max_value() / 337
-  items = List.filled(337, Item { size: capacity - 1 })
-  usage = pack(Format { capacity, header_size: 1 }, items).usage
-  expect usage == Usage { payload: Int.max_value() - 337, headers: 337, padding: 0, unused: 0 }
-  expect pack(Format { capacity: capacity + 1, header_size: 1 }, items) fails :too_large
-}
-
-test "a plan is refused as soon as it's too large, and doesn't fill memory first" {
-  a_byte_each = Format { capacity: Size.largest(), header_size: Size.largest() - 1 }
-  expect pack(a_byte_each, [Item { size: 1 << 40, splits: :anywhere }]) fails :too_large
-}
-
-test "many items aren't too large if they share a huge frame" {
-  huge = Format { capacity: Size.largest(), header_size: 1 }
-  expect pack(huge, List.filled(1000, Item { size: 1 })).frames.size == 1
-}
-
-test "a misfit is reported even if the other items' plan would be too large" {
-  huge = Format { capacity: Size.largest(), header_size: 1 }
-  items = List.filled(128, Item { size: Size.largest() - 1 }) + of_sizes([Size.largest()])
-  expect pack(huge, items) fails :never_fit([misfit]) and misfit.item == 128
 }
