@@ -12,7 +12,7 @@ fn Backlog.send_frame(edit self) {
   @trim(proof_only(any_past()))
 }
 
-test "it lets go of the items that pass an old one by" {
+test "a backlog lets go of the items that pass an old one by" {
   var backlog = Backlog()
 
   // Each frame gets one of its blocks, and has room for a short item too.
@@ -24,7 +24,7 @@ test "it lets go of the items that pass an old one by" {
   }
 }
 
-test "it shrinks as a burst is sent" {
+test "a backlog shrinks as a burst is sent" {
   var backlog = Backlog()
   for number in 0..1000 { backlog.add_item(number, Item { size: 90, stream: number }) }
 

@@ -1,7 +1,7 @@
 type Slot = Int where 0 <= it < 11
 type Change = put(Slot, u8) | remove(Slot)
 
-test "it finds what a search from the start would" (changes: List<Change>, room: u8) {
+test "a row of needs finds what a search from the start would" (changes: List<Change>, room: u8) {
   var needs = Needs(11), model = List.filled<u8?>(11, none)
   for change in changes {
     match change {

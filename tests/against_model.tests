@@ -30,7 +30,7 @@ test "random workloads get the model's plan" {
   }
 }
 
-test "so do those with urgent items" {
+test "random workloads with urgent items get the model's plan" {
   set_time_limit(120s)
   for seed in 0..10_000 {
     work = with_urgent_items(workload(seed), u64(seed))

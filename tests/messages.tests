@@ -29,7 +29,7 @@ test "an item that's shorter than a frame is told that its header counts" {
   expect_misfit(format, Item { size: 91 }, "0..91")
 }
 
-test "so is an empty item, if a header alone overflows a frame" {
+test "an empty item is told that its header counts, if that alone overflows a frame" {
   expect_misfit(Format { ..format, capacity: 8 }, Item { size: 0 }, "0..0")
 }
 
@@ -85,7 +85,7 @@ test "a queue with too many bytes waiting says so" {
   expect refusal_to_add(edit queue, item) == too_many_bytes
 }
 
-test "a plan whose frames have too many bytes gets the same message" {
+test "a plan whose frames have too many bytes says so" {
   (huge, item) = (Format { ..format, capacity: 1 << 55 }, Item { size: 1 << 54 })
   expect refusal_to_pack(huge, List.filled(256, item)) == too_many_bytes
   expect "{PackError.too_large}" == too_many_bytes

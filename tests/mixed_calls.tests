@@ -75,12 +75,15 @@ test "any mix of adds and takes gets the model's frames and counts" {
   for seed in 0..2000 { expect_same_as_model(long_workload(seed), u64(seed)) }
 }
 
-test "so does one with larger frames, headers and steps" (seed: u64, calls: u64) {
+test "adds and takes with larger frames, headers and steps get the model's frames" (
+  seed: u64,
+  calls: u64,
+) {
   set_time_limit(120s)
   expect_same_as_model(wide_workload(seed), calls)
 }
 
-test "so does one with urgent items" {
+test "adds and takes with urgent items get the model's frames" {
   set_time_limit(120s)
   for seed in 0..2000 {
     var work = with_urgent_items(long_workload(seed), u64(seed))
@@ -94,7 +97,10 @@ test "so does one with urgent items" {
   }
 }
 
-test "so does one with urgent items in larger frames" (seed: u64, calls: u64) {
+test "adds and takes with urgent items in larger frames get the model's frames" (
+  seed: u64,
+  calls: u64,
+) {
   set_time_limit(120s)
   expect_same_as_model(with_urgent_items(wide_workload(seed), seed), calls)
 }

@@ -1,6 +1,6 @@
 import framefill { Format, Item, Misfit, Queue, pack_what_fits }
 import ./helpers { sketch, waiting }
-import ./workloads { workload }
+import ./workloads { Workload, with_urgent_items, workload }
 
 const format = Format { capacity: 100, header_size: 10 }
 const all = Size.largest()
@@ -63,14 +63,25 @@ test "a take from an enormous item plans only the frames that it returns" {
   expect waiting(queue) == (1, (1 << 40) - 270)
 }
 
-test "adding everything and taking it all gives the plan that packing at once does" {
-  for seed in 0..5000 {
-    work = workload(seed)
-    var queue = Queue(work.format), misfits = List<Misfit>()
-    for item in work.items {
-      _ = queue.add(item) catch :never_fit(refused) { misfits.extend(refused) }
-    }
+// Returns the items that were left out.
+fn expect_one_take_to_match_packing(work: Workload) -> ignorable List<Misfit> {
+  var queue = Queue(work.format), misfits = List<Misfit>()
+  for item in work.items {
+    _ = queue.add(item) catch :never_fit(refused) { misfits.extend(refused) }
+  }
 
-    expect (queue.take(all).plan, misfits) == pack_what_fits(work.format, work.items)
+  expect (queue.take(all).plan, misfits) == pack_what_fits(work.format, work.items)
+  misfits
+}
+
+test "adding everything and taking it all gives the plan that packing at once does" {
+  for seed in 0..5000 { expect_one_take_to_match_packing(workload(seed)) }
+}
+
+test "with any marks, one plain take gives pack's plan, and the same items are left out" {
+  for seed in 0..5000 {
+    plain = workload(seed)
+    misfits = expect_one_take_to_match_packing(with_urgent_items(plain, u64(seed)))
+    expect misfits == pack_what_fits(plain.format, plain.items).1
   }
 }

@@ -1,5 +1,5 @@
 import framefill { Format, Item, pack }
-import ./helpers { frames_of, sketch }
+import ./helpers { frames_of, queue_of, sketch, waiting }
 
 const format = Format { capacity: 100, header_size: 10, min_fragment: 5 }
 
@@ -42,4 +42,16 @@ test "a split is undone even if a frame lies between its fragments" {
   ]
   expect frames_of(Format { ..format, min_fragment: 10 }, items)
     == "0:0..50@0 | 1:0..80@0 | 2:0..60@0"
+}
+
+test "the room that an undone split frees stays empty" {
+  layout = Format { ..format, min_fragment: none }
+  (long, short) = (Item { size: 90, stream: 2, splits: :anywhere }, Item { size: 25, stream: 3 })
+  first = Item { size: 50, stream: 1, is_urgent: true }
+  expect frames_of(layout, [first, Item { ..long, is_urgent: true }, short])
+    == "0:0..50@0 | 1:0..90@0 | 2:0..25@0"
+
+  var queue = queue_of(layout, [Item { ..long, stream: 1 }, Item { ..short, stream: 2 }])
+  batch = queue.take(1, used: 60)
+  expect not batch.is_topped_up and sketch(batch.plan) == "0:0..90" and waiting(queue) == (1, 25)
 }

@@ -12,7 +12,7 @@ test "a plan whose bytes can't be counted is refused" {
   expect pack(huge, List.filled(128, item)) fails :too_large
 }
 
-test "a frame's unused bytes count toward the limit too" {
+test "a frame's unused bytes count toward a plan's limit" {
   (huge, item) = (Format { ..format, capacity: 1 << 55 }, Item { size: 1 << 54 })
   expect pack(huge, List.filled(255, item)).frames.size == 255
   expect pack(huge, List.filled(256, item)) fails :too_large
@@ -101,7 +101,7 @@ test "a partly filled frame's bytes are only counted if it gets a piece" {
   expect topped.take(all, used: 1).plan.frames.size == 337 and topped.waiting_items() == 2
 }
 
-test "nor are they counted if undoing a split takes its piece away" {
+test "a partly filled frame's bytes aren't counted if undoing a split takes its piece away" {
   var queue = queue_of(vast, [Item { size: 3, splits: :anywhere }] + List.filled(338, filling))
   batch = queue.take(each(337, 338, all), used: 2)
   expect not batch.is_topped_up and batch.plan.frames.size == 337 and waiting(queue) == (2, 8)

@@ -26,7 +26,7 @@ test "a split into a partly filled frame is undone, unless the last frame will b
   expect sketch(short.take(0, used: 60)) == "+0:0..30@60" and waiting(short) == (1, 20)
 }
 
-test "a take that will be topped up undoes no split between new frames either" {
+test "a take that will be topped up undoes no split between its new frames" {
   var queue = queue_of(format, List.filled(2, Item { size: 50, splits: :anywhere }))
   expect sketch(queue.take(2, will_top_up: true)) == "0:0..50@0 1:0..30@60 | 1:30..50@0"
 }
@@ -41,13 +41,10 @@ test "the earliest item starts a partly filled frame, if a piece of it may go th
 }
 
 test "too many used bytes are refused, and a frame with no room isn't returned" {
-  var queue = Queue(format)
-  expect queue.add(Item { size: 91 }) fails :never_fit(_)
-  expect queue.add(Item { size: 40, splits: :at([41]) }) fails :point_past_end(1)
-  expect queue.add(Item { size: 40 }) == 2
+  var queue = queue_of(format, [Item { size: 40 }])
   expect queue.take(1, used: 101) fails Overfull { used: 101, capacity: 100 }
   expect sketch(queue.take(0, used: each(95, 100))) == "" and waiting(queue) == (1, 40)
-  expect sketch(queue.take(1, used: 95)) == "2:0..40@0"
+  expect sketch(queue.take(1, used: 95)) == "0:0..40@0"
 }
 
 test "a frame with no bytes used doesn't count toward the limit" {

@@ -44,15 +44,6 @@ test "a needless split is undone, whichever item is urgent" {
     == "0:0..60@0 | 1:0..40@0"
 }
 
-test "the room that an undone split frees stays empty" {
-  expect frames_of(format, [urgent(whole(50, 1)), urgent(splittable(90, 2)), whole(25, 3)])
-    == "0:0..50@0 | 1:0..90@0 | 2:0..25@0"
-
-  var queue = queue_of(format, [splittable(90, 1), whole(25, 2)])
-  batch = queue.take(1, used: 60)
-  expect not batch.is_topped_up and sketch(batch.plan) == "0:0..90" and waiting(queue) == (1, 25)
-}
-
 test "a ping passes a file that's partly sent, which carries on from where it stopped" {
   var queue = Queue(Format { capacity: 1200, header_size: 16, alignment: 4, min_fragment: 32 })
   queue.add(splittable(1_048_576, 1))
@@ -85,7 +76,7 @@ test "an urgent item tops up an aligned frame at a listed point, and finishes ah
   expect sketch_with_offsets(queue.take(1).plan) == "1:40..120@0" and waiting(queue) == (21, 2000)
 }
 
-test "if it may not, the frame is filled as a gap is, and not from the earliest ordinary item" {
+test "a topped-up frame that's too full for the earliest urgent item is filled as a gap is" {
   var queue = queue_of(format, [splittable(200, 1), whole(20, 2), urgent(whole(80, 3))])
   expect top_up(edit queue) == "1:0..20@60"
   queue.add(urgent(splittable(200, 4)))
@@ -108,7 +99,7 @@ test "an urgent item doesn't overtake its own stream, but goes first once it's n
   expect sketch(queue.take(all).plan) == "0:90..180 | 0:180..200 | 2:0..90 | 1:0..90"
 }
 
-test "until then, it hurries nothing and holds up no other urgent item" {
+test "an urgent item that waits for its stream hurries nothing, and holds up no other urgent item" {
   items = [whole(90, 1), whole(90, 2), urgent(whole(90, 2)), urgent(whole(90, 3))]
   expect sketch(pack(format, items)) == "3:0..90 | 0:0..90 | 1:0..90 | 2:0..90"
 
@@ -130,19 +121,6 @@ test "later urgent items keep passing one that's behind an ordinary item of its 
 test "an ordinary item isn't hurried by an urgent one before it in its stream" {
   items = [whole(90, 1), urgent(whole(90, 2)), whole(90, 2)]
   expect sketch(pack(format, items)) == "1:0..90 | 0:0..90 | 2:0..90"
-}
-
-test "with any marks, one plain take gives pack's plan, and the same items are left out" {
-  for seed in 0..5000 {
-    work = with_urgent_items(workload(seed), u64(seed))
-    var queue = Queue(work.format), misfits = List<Misfit>()
-    for item in work.items {
-      _ = queue.add(item) catch :never_fit(refused) { misfits.extend(refused) }
-    }
-
-    expect (queue.take(all).plan, misfits) == pack_what_fits(work.format, work.items)
-    expect misfits == pack_what_fits(work.format, workload(seed).items).1
-  }
 }
 
 test "marks change nothing in one stream, or if every item has one" {
