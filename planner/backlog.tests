@@ -1,14 +1,14 @@
-const format = Format { capacity: 100, header_size: 10 }
+import ../tests/helpers { usual, whole }
 
 // Tests don't keep what only proofs can read.
-spec fn any_past() -> Past { Past { format, items: [], accepted: [], drafts: [] } }
+spec fn any_past() -> Past { Past { format: usual, items: [], accepted: [], drafts: [] } }
 
 fn Backlog.add_item(edit self, number: Size, item: Item) {
-  @add(Cutter(number, item, Limits.of(format)), item.is_urgent, proof_only(any_past()))
+  @add(Cutter(number, item, Limits.of(usual)), item.is_urgent, proof_only(any_past()))
 }
 
 fn Backlog.send_frame(edit self) {
-  _ = @take(format, proof_only(any_past()), 1, none, false)
+  _ = @take(usual, proof_only(any_past()), 1, none, false)
   @trim(proof_only(any_past()))
 }
 
@@ -18,7 +18,7 @@ test "a backlog lets go of the items that pass an old one by" {
   // Each frame gets one of its blocks, and has room for a short item too.
   backlog.add_item(0, Item { size: 1 << 40, splits: :multiples_of(60) })
   for number in 1..1000 {
-    backlog.add_item(number, Item { size: 20, stream: number })
+    backlog.add_item(number, whole(20, number))
     backlog.send_frame()
     expect backlog.unfinished() == 1 and backlog.cutters.size <= 2
   }
@@ -26,7 +26,7 @@ test "a backlog lets go of the items that pass an old one by" {
 
 test "a backlog shrinks as a burst is sent" {
   var backlog = Backlog()
-  for number in 0..1000 { backlog.add_item(number, Item { size: 90, stream: number }) }
+  for number in 0..1000 { backlog.add_item(number, whole(90, number)) }
 
   for left in reverse 0..1000 {
     backlog.send_frame()

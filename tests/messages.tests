@@ -1,13 +1,12 @@
 // What a refusal says has to be true, whether the items were packed at once or added to a queue.
 import framefill { Format, Item, Overfull, PackError, Queue, pack }
 import random
+import ./helpers { splittable, usual, whole }
 import ./model
 import ./workloads { wide_workload, workload }
 
-const format = Format { capacity: 100, header_size: 10 }
-
-fn refusal_to_pack(layout: Format, items: [Item]) -> Text? {
-  _ = pack(layout, items) catch e { return "{e}" }
+fn refusal_to_pack(format: Format, items: [Item]) -> Text? {
+  _ = pack(format, items) catch e { return "{e}" }
   none
 }
 
@@ -16,30 +15,30 @@ fn refusal_to_add(edit queue: Queue, item: Item) -> Text? {
   none
 }
 
-fn expect_misfit(layout: Format, item: Item, bytes: Str) {
+fn expect_misfit(format: Format, item: Item, bytes: Str) {
   expected = "item 0 can never fit, as its bytes {bytes} can't be split, "
     + "and with a header and padding they overflow a frame"
 
-  var queue = Queue(layout)
-  expect refusal_to_pack(layout, [item]) == expected
+  var queue = Queue(format)
+  expect refusal_to_pack(format, [item]) == expected
   expect refusal_to_add(edit queue, item) == expected
 }
 
 test "an item that's shorter than a frame is told that its header counts" {
-  expect_misfit(format, Item { size: 91 }, "0..91")
+  expect_misfit(usual, whole(91), "0..91")
 }
 
 test "an empty item is told that its header counts, if that alone overflows a frame" {
-  expect_misfit(Format { ..format, capacity: 8 }, Item { size: 0 }, "0..0")
+  expect_misfit(Format { ..usual, capacity: 8 }, whole(0), "0..0")
 }
 
 test "an item that fits with its header is told that its padding counts" {
   aligned = Format { capacity: 1500, header_size: 20, alignment: 8 }
-  expect_misfit(aligned, Item { size: 1480 }, "0..1480")
+  expect_misfit(aligned, whole(1480), "0..1480")
 }
 
 test "a misfit's message names the item that can't fit" {
-  expect refusal_to_pack(format, [Item { size: 5 }, Item { size: 91 }])
+  expect refusal_to_pack(usual, [whole(5), whole(91)])
     == "item 1 can never fit, as its bytes 0..91 can't be split, "
       + "and with a header and padding they overflow a frame"
 }
@@ -48,12 +47,12 @@ test "each of the first three misfits gets the whole reason" {
   reason = "can never fit, as its bytes 0..91 can't be split, "
     + "and with a header and padding they overflow a frame"
 
-  expect refusal_to_pack(format, List.filled(5, Item { size: 91 }))
+  expect refusal_to_pack(usual, List.filled(5, whole(91)))
     == "item 0 {reason}; item 1 {reason}; item 2 {reason}; and 2 more"
 }
 
 fn refusal_of_misfits(count: Size) -> Text {
-  refusal_to_pack(format, List.filled(count, Item { size: 91 })) else panic("none was refused")
+  refusal_to_pack(usual, List.filled(count, whole(91))) else panic("none was refused")
 }
 
 test "a failure's message stays short, however many items can't fit" {
@@ -79,20 +78,20 @@ const too_many_bytes =
   "the plan's frames, or the queue's waiting items, would have more bytes than an Int can count"
 
 test "a queue with too many bytes waiting says so" {
-  var queue = Queue(format)
-  item = Item { size: 1 << 55, splits: :anywhere }
+  var queue = Queue(usual)
+  item = splittable(1 << 55)
   for _ in 0..255 { queue.add(item) }
   expect refusal_to_add(edit queue, item) == too_many_bytes
 }
 
 test "a plan whose frames have too many bytes says so" {
-  (huge, item) = (Format { ..format, capacity: 1 << 55 }, Item { size: 1 << 54 })
+  (huge, item) = (Format { ..usual, capacity: 1 << 55 }, whole(1 << 54))
   expect refusal_to_pack(huge, List.filled(256, item)) == too_many_bytes
   expect "{PackError.too_large}" == too_many_bytes
 }
 
 // Checks the reason as its reader would, counting only the costs that it names.
-fn expect_true_of(message: Str, layout: Format, items: [Item]) {
+fn expect_true_of(message: Str, format: Format, items: [Item]) {
   words = message.words().list()
   item = items[words[1].to_int() else panic("it names no item")]
   stretch = words.first_where(word => word.contains("..")) else panic("it names no bytes")
@@ -102,12 +101,12 @@ fn expect_true_of(message: Str, layout: Format, items: [Item]) {
   for point in start + 1..end { expect not model.may_end_at(item, point) }
 
   as_told = Format {
-    ..layout,
-    header_size: if message.contains("header") { layout.header_size } else { 0 },
-    alignment: if message.contains("padding") { layout.alignment } else { 1 },
+    ..format,
+    header_size: if message.contains("header") { format.header_size } else { 0 },
+    alignment: if message.contains("padding") { format.alignment } else { 1 },
   }
 
-  expect model.padded_size(as_told, end - start) > layout.capacity
+  expect model.padded_size(as_told, end - start) > format.capacity
 }
 
 test "whatever a misfit's message says would overflow a frame really would" (seed: u32) {

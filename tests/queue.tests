@@ -1,17 +1,14 @@
 import framefill { Format, Item, Misfit, Queue, pack_what_fits }
-import ./helpers { sketch, waiting }
+import ./helpers { no_limit, sketch, splittable, usual, waiting, whole }
 import ./workloads { Workload, with_urgent_items, workload }
 
-const format = Format { capacity: 100, header_size: 10 }
-const all = Size.largest()
-
 test "items that arrive later share frames with the rest of an earlier one" {
-  var queue = Queue(format)
-  expect queue.add(Item { size: 250, stream: 1, splits: :anywhere }) == 0
+  var queue = Queue(usual)
+  expect queue.add(splittable(250, 1)) == 0
   expect sketch(queue.take(1).plan) == "0:0..90" and waiting(queue) == (1, 160)
 
-  expect queue.add(Item { size: 20, stream: 1 }) == 1
-  expect queue.add(Item { size: 5, stream: 2 }) == 2
+  expect queue.add(whole(20, 1)) == 1
+  expect queue.add(whole(5, 2)) == 2
   plan = queue.take(5).plan
   expect sketch(plan) == "0:90..180 | 0:180..250 2:0..5 | 1:0..20"
   expect plan.pieces().map(piece => piece.offset) == [0, 0, 80, 0]
@@ -19,37 +16,37 @@ test "items that arrive later share frames with the rest of an earlier one" {
 }
 
 test "a cut looks ahead to later takes, so that no fragment is small" {
-  var queue = Queue(format)
-  queue.add(Item { size: 185, splits: :anywhere })
+  var queue = Queue(usual)
+  queue.add(splittable(185))
   for expected in ["0:0..90", "0:90..175", "0:175..185"] {
     expect sketch(queue.take(1).plan) == expected
   }
 }
 
 test "a refused item uses up a number, and doesn't hold up its stream" {
-  var queue = Queue(format)
-  expect queue.add(Item { size: 91 }) fails :never_fit([misfit])
+  var queue = Queue(usual)
+  expect queue.add(whole(91)) fails :never_fit([misfit])
     and misfit == Misfit { item: 0, start: 0, end: 91 }
   expect queue.add(Item { size: 40, splits: :at([41]) }) fails :point_past_end(1)
-  expect queue.add(Item { size: 40 }) == 2
+  expect queue.add(whole(40)) == 2
   expect waiting(queue) == (1, 40) and sketch(queue.take(1).plan) == "2:0..40"
 }
 
 test "a point past the end is reported before a misfit" {
-  var queue = Queue(format)
+  var queue = Queue(usual)
   expect queue.add(Item { size: 500, splits: :at([501]) }) fails :point_past_end(0)
 }
 
 test "an empty item waits, though it has no bytes" {
-  var queue = Queue(format)
-  queue.add(Item { size: 0 })
+  var queue = Queue(usual)
+  queue.add(whole(0))
   expect queue.take(0).plan.frames.is_empty() and waiting(queue) == (1, 0)
   expect sketch(queue.take(1).plan) == "0:0..0" and waiting(queue) == (0, 0)
 }
 
 test "a split is only undone if both fragments are in the same take" {
-  var queue = Queue(format)
-  for _ in 0..2 { queue.add(Item { size: 50, splits: :anywhere }) }
+  var queue = Queue(usual)
+  for _ in 0..2 { queue.add(splittable(50)) }
   var other = copy queue
   expect sketch(other.take(2).plan) == "0:0..50 | 1:0..50"
   expect sketch(queue.take(1).plan) == "0:0..50 1:0..30"
@@ -57,8 +54,8 @@ test "a split is only undone if both fragments are in the same take" {
 }
 
 test "a take from an enormous item plans only the frames that it returns" {
-  var queue = Queue(format)
-  queue.add(Item { size: 1 << 40, splits: :anywhere })
+  var queue = Queue(usual)
+  queue.add(splittable(1 << 40))
   expect sketch(queue.take(3).plan) == "0:0..90 | 0:90..180 | 0:180..270"
   expect waiting(queue) == (1, (1 << 40) - 270)
 }
@@ -70,7 +67,7 @@ fn expect_one_take_to_match_packing(work: Workload) -> ignorable List<Misfit> {
     _ = queue.add(item) catch :never_fit(refused) { misfits.extend(refused) }
   }
 
-  expect (queue.take(all).plan, misfits) == pack_what_fits(work.format, work.items)
+  expect (queue.take(no_limit).plan, misfits) == pack_what_fits(work.format, work.items)
   misfits
 }
 

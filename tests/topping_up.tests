@@ -1,70 +1,62 @@
 import framefill { Batch, Format, Item, Overfull, Queue, Usage, pack }
-import ./helpers { queue_of, sketch_with_offsets, waiting }
-
-const format = Format { capacity: 100, header_size: 10 }
-const all = Size.largest()
-
-// Marks a frame that was topped up with a plus.
-fn sketch(batch: Batch) -> Text {
-  (if batch.is_topped_up { "+" } else { "" }) + sketch_with_offsets(batch.plan)
-}
+import ./helpers { no_limit, queue_of, sketch_take, splittable, usual, waiting, whole }
 
 test "a partly filled frame is filled first, from its first aligned offset" {
   aligned = Format { capacity: 100, header_size: 8, alignment: 4, min_fragment: 16 }
-  var queue = queue_of(aligned, [Item { size: 21 }, Item { size: 130, splits: :anywhere }])
+  var queue = queue_of(aligned, [whole(21), splittable(130)])
   batch = queue.take(1, used: 50)
-  expect sketch(batch) == "+0:0..21@52 | 1:0..92@0" and waiting(queue) == (1, 38)
+  expect sketch_take(batch) == "+0:0..21@52 | 1:0..92@0" and waiting(queue) == (1, 38)
   expect batch.plan.frames[0].usage == Usage { payload: 21, headers: 8, padding: 5, unused: 16 }
   expect batch.plan.usage == Usage { payload: 113, headers: 16, padding: 5, unused: 16 }
 }
 
 test "a split into a partly filled frame is undone, unless the last frame will be topped up" {
-  full = queue_of(format, [Item { size: 50, splits: :anywhere }])
+  full = queue_of(usual, [splittable(50)])
   var plain = copy full, saving = copy full, short = copy full
-  expect sketch(plain.take(1, used: 60)) == "0:0..50@0"
-  expect sketch(saving.take(1, used: 60, will_top_up: true)) == "+0:0..30@60 | 0:30..50@0"
-  expect sketch(short.take(0, used: 60)) == "+0:0..30@60" and waiting(short) == (1, 20)
+  expect sketch_take(plain.take(1, used: 60)) == "0:0..50@0"
+  expect sketch_take(saving.take(1, used: 60, will_top_up: true)) == "+0:0..30@60 | 0:30..50@0"
+  expect sketch_take(short.take(0, used: 60)) == "+0:0..30@60" and waiting(short) == (1, 20)
 }
 
 test "a take that will be topped up undoes no split between its new frames" {
-  var queue = queue_of(format, List.filled(2, Item { size: 50, splits: :anywhere }))
-  expect sketch(queue.take(2, will_top_up: true)) == "0:0..50@0 1:0..30@60 | 1:30..50@0"
+  var queue = queue_of(usual, List.filled(2, splittable(50)))
+  expect sketch_take(queue.take(2, will_top_up: true)) == "0:0..50@0 1:0..30@60 | 1:30..50@0"
 }
 
 test "the earliest item starts a partly filled frame, if a piece of it may go there" {
-  other = Item { size: 20, stream: 2 }
-  var split = queue_of(format, [Item { size: 200, stream: 1, splits: :anywhere }, other])
-  expect sketch(split.take(0, used: 60)) == "+0:0..30@60" and waiting(split) == (2, 190)
+  other = whole(20, 2)
+  var split = queue_of(usual, [splittable(200, 1), other])
+  expect sketch_take(split.take(0, used: 60)) == "+0:0..30@60" and waiting(split) == (2, 190)
 
-  var whole = queue_of(format, [Item { size: 80, stream: 1 }, other])
-  expect sketch(whole.take(0, used: 60)) == "+1:0..20@60" and waiting(whole) == (1, 80)
+  var passed = queue_of(usual, [whole(80, 1), other])
+  expect sketch_take(passed.take(0, used: 60)) == "+1:0..20@60" and waiting(passed) == (1, 80)
 }
 
 test "too many used bytes are refused, and a frame with no room isn't returned" {
-  var queue = queue_of(format, [Item { size: 40 }])
+  var queue = queue_of(usual, [whole(40)])
   expect queue.take(1, used: 101) fails Overfull { used: 101, capacity: 100 }
-  expect sketch(queue.take(0, used: each(95, 100))) == "" and waiting(queue) == (1, 40)
-  expect sketch(queue.take(1, used: 95)) == "0:0..40@0"
+  expect sketch_take(queue.take(0, used: each(95, 100))) == "" and waiting(queue) == (1, 40)
+  expect sketch_take(queue.take(1, used: 95)) == "0:0..40@0"
 }
 
 test "a frame with no bytes used doesn't count toward the limit" {
-  var queue = queue_of(format, [Item { size: 500, splits: :anywhere }])
-  expect sketch(queue.take(1, used: 0)) == "+0:0..90@0 | 0:90..180@0"
+  var queue = queue_of(usual, [splittable(500)])
+  expect sketch_take(queue.take(1, used: 0)) == "+0:0..90@0 | 0:90..180@0"
 }
 
 test "an empty piece needs an aligned offset within the frame" {
-  var queue = queue_of(Format { capacity: 100, header_size: 0, alignment: 8 }, [Item { size: 0 }])
-  expect sketch(queue.take(0, used: each(97, 100))) == ""
-  expect sketch(queue.take(0, used: each(89, 96))) == "+0:0..0@96"
+  var queue = queue_of(Format { capacity: 100, header_size: 0, alignment: 8 }, [whole(0)])
+  expect sketch_take(queue.take(0, used: each(97, 100))) == ""
+  expect sketch_take(queue.take(0, used: each(89, 96))) == "+0:0..0@96"
 }
 
 test "a log that tops up its last page takes no more pages than it would at once" {
   page = Format { capacity: 4096, header_size: 7 }
-  records = List.filled(1000, Item { size: 2100, splits: :anywhere })
+  records = List.filled(1000, splittable(2100))
   var queue = Queue(page), pages = 0, used: Size? = none
   for record in records {
     queue.add(record)
-    batch = queue.take(all, used, will_top_up: true)
+    batch = queue.take(no_limit, used, will_top_up: true)
     pages += batch.plan.frames.size - Int(batch.is_topped_up)
     if batch.plan.frames.last() is some(last) { used = page.capacity - last.usage.unused }
   }

@@ -1,46 +1,34 @@
 import framefill { Format, Item, Misfit, Queue, Usage, pack, pack_what_fits }
-import ./helpers { frames_of, queue_of, sketch, sketch_with_offsets, waiting }
+import ./helpers {
+  frames_of, no_limit, queue_of, sketch, sketch_take, splittable, urgent, usual, waiting, whole,
+}
 import ./workloads { with_urgent_items, workload }
 
-const format = Format { capacity: 100, header_size: 10 }
-const all = Size.largest()
-
-fn whole(size: Size, stream: Int) -> Item { Item { size, stream } }
-fn splittable(size: Size, stream: Int) -> Item { Item { size, stream, splits: :anywhere } }
-fn urgent(item: Item) -> Item { Item { ..item, is_urgent: true } }
-
-// The pieces that go into a frame with 60 bytes used.
-fn top_up(edit queue: Queue) -> Text {
-  batch = queue.take(0, used: 60)
-  expect batch.is_topped_up
-  sketch_with_offsets(batch.plan)
-}
-
 test "an urgent item goes ahead of an earlier ordinary one" {
-  expect frames_of(format, [splittable(250, 1), urgent(whole(20, 2))])
+  expect frames_of(usual, [splittable(250, 1), urgent(whole(20, 2))])
     == "1:0..20@0 0:0..60@30 | 0:60..150@0 | 0:150..240@0 | 0:240..250@0"
-  expect frames_of(format, [splittable(250, 1), whole(20, 2)])
+  expect frames_of(usual, [splittable(250, 1), whole(20, 2)])
     == "0:0..90@0 | 0:90..180@0 | 0:180..250@0 | 1:0..20@0"
 }
 
 test "ordinary items get the gaps that no urgent item can use" {
-  expect frames_of(format, [whole(30, 1), urgent(whole(60, 2)), urgent(whole(50, 3)), whole(15, 4)])
+  expect frames_of(usual, [whole(30, 1), urgent(whole(60, 2)), urgent(whole(50, 3)), whole(15, 4)])
     == "1:0..60@0 3:0..15@70 | 2:0..50@0 0:0..30@60"
 }
 
 test "an urgent item is split in a gap where an ordinary one could finish" {
-  expect frames_of(format, [whole(20, 1), urgent(whole(50, 2)), urgent(splittable(200, 3))])
+  expect frames_of(usual, [whole(20, 1), urgent(whole(50, 2)), urgent(splittable(200, 3))])
     == "1:0..50@0 2:0..30@60 | 2:30..120@0 | 2:120..200@0 | 0:0..20@0"
 }
 
 test "an urgent item that can finish in a gap comes before an earlier one that can be split" {
-  expect frames_of(format, [urgent(whole(50, 1)), urgent(splittable(90, 2)), urgent(whole(30, 3))])
+  expect frames_of(usual, [urgent(whole(50, 1)), urgent(splittable(90, 2)), urgent(whole(30, 3))])
     == "0:0..50@0 2:0..30@60 | 1:0..90@0"
 }
 
 test "a needless split is undone, whichever item is urgent" {
-  expect frames_of(format, [splittable(40, 1), urgent(whole(60, 2))]) == "1:0..60@0 | 0:0..40@0"
-  expect frames_of(format, [urgent(whole(60, 2)), urgent(splittable(40, 1))])
+  expect frames_of(usual, [splittable(40, 1), urgent(whole(60, 2))]) == "1:0..60@0 | 0:0..40@0"
+  expect frames_of(usual, [urgent(whole(60, 2)), urgent(splittable(40, 1))])
     == "0:0..60@0 | 1:0..40@0"
 }
 
@@ -49,19 +37,19 @@ test "a ping passes a file that's partly sent, which carries on from where it st
   queue.add(splittable(1_048_576, 1))
   expect queue.take(10).plan.frames.size == 10
   queue.add(urgent(whole(40, 2)))
-  expect sketch_with_offsets(queue.take(1).plan) == "1:0..40@0 0:11840..12968@56"
+  expect sketch_take(queue.take(1)) == "1:0..40@0 0:11840..12968@56"
   expect waiting(queue) == (1, 1_035_608)
 }
 
 test "an urgent item starts a topped-up frame, if a piece of it may go there" {
-  var short = queue_of(format, [whole(20, 1), urgent(whole(25, 2))])
-  expect top_up(edit short) == "1:0..25@60" and waiting(short) == (1, 20)
+  var short = queue_of(usual, [whole(20, 1), urgent(whole(25, 2))])
+  expect sketch_take(short.take(0, used: 60)) == "+1:0..25@60" and waiting(short) == (1, 20)
 
-  var long = queue_of(format, [whole(20, 1), urgent(whole(80, 2))])
-  expect top_up(edit long) == "0:0..20@60" and waiting(long) == (1, 80)
+  var long = queue_of(usual, [whole(20, 1), urgent(whole(80, 2))])
+  expect sketch_take(long.take(0, used: 60)) == "+0:0..20@60" and waiting(long) == (1, 80)
 
-  var split = queue_of(format, [urgent(splittable(80, 1)), urgent(whole(20, 2))])
-  expect top_up(edit split) == "0:0..30@60"
+  var split = queue_of(usual, [urgent(splittable(80, 1)), urgent(whole(20, 2))])
+  expect sketch_take(split.take(0, used: 60)) == "+0:0..30@60"
 }
 
 test "an urgent item tops up an aligned frame at a listed point, and finishes ahead of a backlog" {
@@ -69,58 +57,58 @@ test "an urgent item tops up an aligned frame at a listed point, and finishes ah
   listed = Item { size: 120, stream: 2, splits: :at([80, 40, 80]) }
   var queue = queue_of(aligned, [splittable(200, 1), urgent(listed)])
   batch = queue.take(0, used: 45)
-  expect batch.is_topped_up and sketch_with_offsets(batch.plan) == "1:0..40@48"
+  expect sketch_take(batch) == "+1:0..40@48"
   expect batch.plan.frames[0].usage == Usage { payload: 40, headers: 8, padding: 3, unused: 4 }
 
   for _ in 0..20 { queue.add(whole(90, 3)) }
-  expect sketch_with_offsets(queue.take(1).plan) == "1:40..120@0" and waiting(queue) == (21, 2000)
+  expect sketch_take(queue.take(1)) == "1:40..120@0" and waiting(queue) == (21, 2000)
 }
 
 test "a topped-up frame that's too full for the earliest urgent item is filled as a gap is" {
-  var queue = queue_of(format, [splittable(200, 1), whole(20, 2), urgent(whole(80, 3))])
-  expect top_up(edit queue) == "1:0..20@60"
+  var queue = queue_of(usual, [splittable(200, 1), whole(20, 2), urgent(whole(80, 3))])
+  expect sketch_take(queue.take(0, used: 60)) == "+1:0..20@60"
   queue.add(urgent(splittable(200, 4)))
-  expect top_up(edit queue) == "3:0..30@60"
+  expect sketch_take(queue.take(0, used: 60)) == "+3:0..30@60"
 }
 
 test "an urgent item is numbered and refused like any other" {
-  var queue = queue_of(format, [whole(20, 1)])
+  var queue = queue_of(usual, [whole(20, 1)])
   expect queue.add(urgent(whole(91, 2))) fails :never_fit([misfit])
     and misfit == Misfit { item: 1, start: 0, end: 91 }
   expect queue.add(urgent(Item { size: 40, splits: :at([41]) })) fails :point_past_end(2)
-  expect sketch_with_offsets(queue.take(1).plan) == "0:0..20@0" and waiting(queue) == (0, 0)
+  expect sketch_take(queue.take(1)) == "0:0..20@0" and waiting(queue) == (0, 0)
   expect queue.add(urgent(whole(0, 2))) == 3 and waiting(queue) == (1, 0)
 }
 
 test "an urgent item doesn't overtake its own stream, but goes first once it's next there" {
-  var queue = queue_of(format, [splittable(200, 1), whole(90, 2)])
+  var queue = queue_of(usual, [splittable(200, 1), whole(90, 2)])
   expect sketch(queue.take(1).plan) == "0:0..90"
   expect queue.add(urgent(whole(90, 1))) == 2
-  expect sketch(queue.take(all).plan) == "0:90..180 | 0:180..200 | 2:0..90 | 1:0..90"
+  expect sketch(queue.take(no_limit).plan) == "0:90..180 | 0:180..200 | 2:0..90 | 1:0..90"
 }
 
 test "an urgent item that waits for its stream hurries nothing, and holds up no other urgent item" {
   items = [whole(90, 1), whole(90, 2), urgent(whole(90, 2)), urgent(whole(90, 3))]
-  expect sketch(pack(format, items)) == "3:0..90 | 0:0..90 | 1:0..90 | 2:0..90"
+  expect sketch(pack(usual, items)) == "3:0..90 | 0:0..90 | 1:0..90 | 2:0..90"
 
-  var queue = queue_of(format, [splittable(200, 1), urgent(whole(20, 1)), whole(20, 2)])
-  expect top_up(edit queue) == "0:0..30@60"
+  var queue = queue_of(usual, [splittable(200, 1), urgent(whole(20, 1)), whole(20, 2)])
+  expect sketch_take(queue.take(0, used: 60)) == "+0:0..30@60"
 }
 
 test "later urgent items keep passing one that's behind an ordinary item of its stream" {
-  var queue = queue_of(format, [whole(90, 0), urgent(whole(5, 0))])
+  var queue = queue_of(usual, [whole(90, 0), urgent(whole(5, 0))])
   for number in 2..2 + each(3, 1000) {
     queue.add(urgent(whole(90, 1)))
     expect sketch(queue.take(1).plan) == "{number}:0..90"
   }
 
   expect waiting(queue) == (2, 95)
-  expect sketch_with_offsets(queue.take(5).plan) == "0:0..90@0 | 1:0..5@0"
+  expect sketch_take(queue.take(5)) == "0:0..90@0 | 1:0..5@0"
 }
 
 test "an ordinary item isn't hurried by an urgent one before it in its stream" {
   items = [whole(90, 1), urgent(whole(90, 2)), whole(90, 2)]
-  expect sketch(pack(format, items)) == "1:0..90 | 0:0..90 | 2:0..90"
+  expect sketch(pack(usual, items)) == "1:0..90 | 0:0..90 | 2:0..90"
 }
 
 test "marks change nothing in one stream, or if every item has one" {
@@ -135,8 +123,8 @@ test "marks change nothing in one stream, or if every item has one" {
 }
 
 // The frame in which each of the first items finishes, unless it's left out.
-fn last_frames(layout: Format, items: [Item], count: Size) -> List<Int?> {
-  (plan, _) = pack_what_fits(layout, items)
+fn last_frames(format: Format, items: [Item], count: Size) -> List<Int?> {
+  (plan, _) = pack_what_fits(format, items)
   List.filled_by(count, index => {
     plan.frames.find_last_where(frame => frame.pieces.any(piece => piece.item == index))
   })
