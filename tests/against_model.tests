@@ -33,13 +33,13 @@ test "random workloads get the model's plan" {
 test "random workloads with urgent items get the model's plan" {
   set_time_limit(120s)
   for seed in 0..10_000 {
-    work = with_urgent_items(workload(seed), u64(seed))
+    work = with_urgent_items(workload(seed), seed)
     expect_same_as_model(work.format, work.items)
   }
 }
 
 // The seed is generated, so `stet test --for` keeps trying new ones.
-test "workloads with larger frames, headers and steps get the model's plan" (seed: u64) {
+test "workloads with larger frames, headers and steps get the model's plan" (seed: Int) {
   set_time_limit(120s)
   work = wide_workload(seed)
   expect_same_as_model(work.format, work.items)

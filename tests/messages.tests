@@ -109,7 +109,7 @@ fn expect_true_of(message: Str, format: Format, items: [Item]) {
   expect model.padded_size(as_told, end - start) > format.capacity
 }
 
-test "whatever a misfit's message says would overflow a frame really would" (seed: u32) {
+test "whatever a misfit's message says would overflow a frame really would" (seed: Int) {
   work = each(workload(seed), wide_workload(seed))
   var queue = Queue(work.format)
   for item in work.items {
@@ -152,7 +152,7 @@ test "a refusal for too many bytes names what really has too many" (seed: u64) {
   }
 }
 
-test "a point past the end is blamed on the item that lists it" (seed: u32) {
+test "a point past the end is blamed on the item that lists it" (seed: Int) {
   work = workload(seed)
   wrong = Item { size: 5, splits: :at([6]) }
   expected = "item {work.items.size} has a split point past its end"

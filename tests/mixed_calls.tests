@@ -46,8 +46,8 @@ fn expect_same_take(
   expect batch.is_topped_up == sheets.any(sheet => sheet.is_topped_up)
 }
 
-fn expect_same_as_model(work: Workload, seed: u64) {
-  var rng = random.new(seed), queue = Queue(work.format), rests = List<Span>(), number = 0
+fn expect_same_as_model(work: Workload, seed: Int) {
+  var rng = random.new(u64.wrap(seed)), queue = Queue(work.format), rests = List<Span>(), number = 0
   adds_in_ten = 3 + rng.below(7)
   while number < work.items.size or not rests.is_empty() {
     if number < work.items.size and rng.below(10) < adds_in_ten {
@@ -72,12 +72,12 @@ fn expect_same_as_model(work: Workload, seed: u64) {
 
 test "any mix of adds and takes gets the model's frames and counts" {
   set_time_limit(120s)
-  for seed in 0..2000 { expect_same_as_model(long_workload(seed), u64(seed)) }
+  for seed in 0..2000 { expect_same_as_model(long_workload(seed), seed) }
 }
 
 test "adds and takes with larger frames, headers and steps get the model's frames" (
-  seed: u64,
-  calls: u64,
+  seed: Int,
+  calls: Int,
 ) {
   set_time_limit(120s)
   expect_same_as_model(wide_workload(seed), calls)
@@ -86,20 +86,20 @@ test "adds and takes with larger frames, headers and steps get the model's frame
 test "adds and takes with urgent items get the model's frames" {
   set_time_limit(120s)
   for seed in 0..2000 {
-    var work = with_urgent_items(long_workload(seed), u64(seed))
+    var work = with_urgent_items(long_workload(seed), seed)
 
     // With many streams, fewer of the urgent items wait behind their own.
     if seed % 2 == 0 {
       for number, edit item in work.items { item.stream += 3 * (number % 7) }
     }
 
-    expect_same_as_model(work, u64(seed))
+    expect_same_as_model(work, seed)
   }
 }
 
 test "adds and takes with urgent items in larger frames get the model's frames" (
-  seed: u64,
-  calls: u64,
+  seed: Int,
+  calls: Int,
 ) {
   set_time_limit(120s)
   expect_same_as_model(with_urgent_items(wide_workload(seed), seed), calls)

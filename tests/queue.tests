@@ -78,7 +78,7 @@ test "adding everything and taking it all gives the plan that packing at once do
 test "with any marks, one plain take gives pack's plan, and the same items are left out" {
   for seed in 0..5000 {
     plain = workload(seed)
-    misfits = expect_one_take_to_match_packing(with_urgent_items(plain, u64(seed)))
+    misfits = expect_one_take_to_match_packing(with_urgent_items(plain, seed))
     expect misfits == pack_what_fits(plain.format, plain.items).1
   }
 }

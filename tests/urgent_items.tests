@@ -114,7 +114,7 @@ test "an ordinary item isn't hurried by an urgent one before it in its stream" {
 test "marks change nothing in one stream, or if every item has one" {
   for seed in 0..3000 {
     plain = workload(seed)
-    marked = with_urgent_items(plain, u64(seed))
+    marked = with_urgent_items(plain, seed)
     expect pack_what_fits(plain.format, marked.items.map(item => Item { ..item, stream: 0 }))
       == pack_what_fits(plain.format, plain.items.map(item => Item { ..item, stream: 0 }))
     expect pack_what_fits(plain.format, plain.items.map(urgent))

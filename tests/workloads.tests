@@ -5,7 +5,7 @@ import random
 pub data Workload { format: Format, items: List<Item> }
 
 pub fn workload(seed: Int) -> Workload {
-  var rng = random.new(u64(seed))
+  var rng = random.new(u64.wrap(seed))
   format = Format {
     capacity: 1 + rng.below(30),
     header_size: rng.below(5),
@@ -17,8 +17,8 @@ pub fn workload(seed: Int) -> Workload {
 }
 
 // Headers, steps and the least fragment can each take most of a frame, and many items are empty.
-pub fn wide_workload(seed: u64) -> Workload {
-  var rng = random.new(seed)
+pub fn wide_workload(seed: Int) -> Workload {
+  var rng = random.new(u64.wrap(seed))
   capacity = 1 + rng.below(60)
   format = Format {
     capacity,
@@ -37,8 +37,8 @@ pub fn wide_workload(seed: u64) -> Workload {
 }
 
 // The same work, with a few, most or all of its items marked.
-pub fn with_urgent_items(work: Workload, seed: u64) -> Workload {
-  var rng = random.new(~seed)
+pub fn with_urgent_items(work: Workload, seed: Int) -> Workload {
+  var rng = random.new(~u64.wrap(seed))
   in_five = 1 + rng.below(5)
   Workload {
     ..work,
