@@ -10,7 +10,7 @@ must not panic
 must terminate
 must be proved
 
-import ./planner/backlog { Backlog }
+import ./planner/backlog { Backlog, knows_what_waits, offer_changes_nothing }
 import ./planner/cutter { Cutter, Limits, limits_of }
 import ./planner/draft { Draft, carry_the_same }
 import ./planner/outcome
@@ -248,7 +248,7 @@ fn plan_frames(
   drafts = filled.new_frames
   frames = drafts.map(draft => draft.lay_out())
 
-  proof outcome.keeps_the_rules(format, items, misfits, drafts, frames)
+  proof outcome.finished_plan_is_right(format, items, misfits, drafts, frames)
   prove every draft in drafts {
     draft.format == format and draft.used == 0 and draft.parts.size > 0
   }

@@ -3,7 +3,7 @@ import ../framefill { Format, Item, most_bytes }
 import ./cutter { Cutter, Limits }
 import ./draft { Draft }
 import ./heads { Heads }
-import ./past { Past }
+import ./past { Past, offer_keeps_it_valid }
 import ./rejoin
 import ./schedule
 import ./sequence { weight_of }
@@ -15,9 +15,9 @@ part proofs/backlog
 // the slots are next rebuilt, so that the others needn't move each time.
 pub type Backlog { cutters: List<Cutter>, pub readonly heads: Heads, latest: Map<Int, Size> }
 
-// The past kept the rules, and this is what it left waiting.
+// The past is valid, and this is what it left waiting.
 pub spec fn Backlog.tracks(self, past: Past) -> Bool {
-  past.keeps_the_rules() and @agrees_with(past) and account_for(@cutters, past)
+  past.is_valid() and @agrees_with(past) and account_for(@cutters, past)
 }
 
 pub fn Backlog.new(slots: Size = 0) -> Backlog {
@@ -120,7 +120,7 @@ fn Backlog.fill_new_frames(
     filled.new_frames.push(@fill_frame(format, proof_only(past.after(before)), used: 0))
     spec added = filled.new_frames[filled.new_frames.size - 1]
     prove identical(filled.drafts(), before + [added])
-    prove sequence.follow_on(past.drafts, before + [added])
+    prove sequence.resume_after(past.drafts, before + [added])
   }
 }
 

@@ -1,5 +1,5 @@
-// Shows that frames keep the rules in rules.stet if the drafts that they were laid out from keep
-// those in sequence.stet. None of this is compiled.
+// Shows that frames keep the rules in rules.stet if the drafts that they were laid out from are
+// valid, as sequence.stet defines that. None of this is compiled.
 import ../framefill { Format, Frame, Item, Misfit, Piece }
 import ../rules
 import ./cuts
@@ -24,14 +24,14 @@ spec fn are_orderly(items: [Item], limits: Limits, parts: [Part]) -> Bool {
   }
 }
 
-pub proof fn keeps_the_rules(
+pub proof fn finished_plan_is_right(
   format: Format,
   items: [Item],
   misfits: [Misfit],
   drafts: [Draft],
   frames: [Frame],
 ) {
-  require sequence.keep_the_rules(format, items, drafts), are_laid_out(frames, drafts)
+  require sequence.are_valid(format, items, drafts), are_laid_out(frames, drafts)
   require rules.lists_misfits(format, items, misfits)
   require sequence.carry_all(items, limits_of(format), drafts)
 
@@ -41,7 +41,7 @@ pub proof fn keeps_the_rules(
   claim rules.has_fewest_small_fragments(format, items, pieces)
 
   same_in_a_row(frames, drafts)
-  keeps_them_so_far(format, items, drafts, pieces)
+  pieces_so_far_are_right(format, items, drafts, pieces)
   prove every index, item in items {
     weight_of(drafts, index)
       == if rules.is_reported(misfits, index) { 0 } else { max(item.size, 1) }
@@ -53,8 +53,13 @@ pub proof fn keeps_the_rules(
 }
 
 // The rules that don't need every item to be finished.
-pub proof fn keeps_them_so_far(format: Format, items: [Item], drafts: [Draft], pieces: [Piece]) {
-  require sequence.keep_the_rules(format, items, drafts), carry_the_same(pieces, parts_of(drafts))
+pub proof fn pieces_so_far_are_right(
+  format: Format,
+  items: [Item],
+  drafts: [Draft],
+  pieces: [Piece],
+) {
+  require sequence.are_valid(format, items, drafts), carry_the_same(pieces, parts_of(drafts))
   claim rules.follow_on(items, pieces)
   claim rules.keeps_streams_in_order(items, pieces)
   claim rules.has_fewest_small_fragments(format, items, pieces)

@@ -10,8 +10,8 @@ pub spec data Past { format: Format, items: List<Item>, accepted: List<Bool>, dr
 
 pub spec fn Past.limits(self) -> Limits { limits_of(@format) }
 
-pub spec fn Past.keeps_the_rules(self) -> Bool {
-  @accepted.size == @items.size and sequence.keep_the_rules(@format, @items, @drafts)
+pub spec fn Past.is_valid(self) -> Bool {
+  @accepted.size == @items.size and sequence.are_valid(@format, @items, @drafts)
 }
 
 pub spec fn Past.after(self, more: [Draft]) -> Past { Past { ..self, drafts: @drafts + more } }
@@ -42,9 +42,9 @@ pub spec fn Past.is_waiting(self, index: Int) -> Bool {
   sequence.weight_of(@drafts, index) < @final_weight(index)
 }
 
-pub proof fn offer_changes_nothing(past: Past, item: Item) {
-  require past.keeps_the_rules()
-  claim past.offering(item).keeps_the_rules()
+pub proof fn offer_keeps_it_valid(past: Past, item: Item) {
+  require past.is_valid()
+  claim past.offering(item).is_valid()
   claim sequence.weight_of(past.drafts, past.items.size) == 0
 
   prove every draft in past.drafts {

@@ -22,15 +22,15 @@ data Place { draft: Size, part: Size }
 pub fn undo_needless_splits(
   format: Format,
   items: ProofOnly<[Item]>,
-  past: ProofOnly<[Draft]>,
+  earlier: ProofOnly<[Draft]>,
   edit filled: Take,
 ) {
   spec limits = limits_of(format)
   spec drafts = (old filled).drafts()
-  spec all = past + drafts
-  proved require sequence.keep_the_rules(format, items, past + filled.drafts())
-    and sequence.follow_on(past, filled.drafts())
-  claim sequence.keep_the_rules(format, items, past + filled.drafts())
+  spec all = earlier + drafts
+  proved require sequence.are_valid(format, items, earlier + filled.drafts())
+    and sequence.resume_after(earlier, filled.drafts())
+  claim sequence.are_valid(format, items, earlier + filled.drafts())
   claim every item: Size { weight_of(filled.drafts(), item) == weight_of(drafts, item) }
   claim filled.new_frames.size == old filled.new_frames.size
   claim every at, draft in filled.new_frames {
@@ -54,9 +54,12 @@ pub fn undo_needless_splits(
       stands_for(items, limits, done, drafts[drafts.size - 1 - at])
     }
 
-    invariant every waiting in past + filled.drafts() { precede_all(items, waiting.parts, settled) }
+    invariant every waiting in earlier + filled.drafts() {
+      precede_all(items, waiting.parts, settled)
+    }
+
     invariant every item, next in next_fragment {
-      starts_at(settled, next, item, weight_of(past + filled.drafts(), item))
+      starts_at(settled, next, item, weight_of(earlier + filled.drafts(), item))
     }
 
     invariant every item: Size {
@@ -65,8 +68,8 @@ pub fn undo_needless_splits(
 
     decreases filled.new_frames.size
 
-    spec before = past + filled.drafts()
-    proof comes_next(format, items, past, drafts, filled.drafts(), draft)
+    spec before = earlier + filled.drafts()
+    proof comes_next(format, items, earlier, drafts, filled.drafts(), draft)
     kept = settle(
       format,
       items,
@@ -80,15 +83,15 @@ pub fn undo_needless_splits(
   }
 
   if filled.top_up is some(draft) {
-    proof comes_next(format, items, past, drafts, [], draft)
-    kept = settle(format, items, proof_only(all), past, draft, edit settled, edit next_fragment)
+    proof comes_next(format, items, earlier, drafts, [], draft)
+    kept = settle(format, items, proof_only(all), earlier, draft, edit settled, edit next_fragment)
     filled.top_up = kept.unless_empty()
   }
 
   spec backward = if filled.top_up is some(draft) { settled + [draft] } else { settled }
   settled.reverse()
   filled.new_frames = settled
-  proof keep_the_rules_in_turn(format, items, past, drafts, backward, filled.drafts())
+  proof stay_valid_when_reversed(format, items, earlier, drafts, backward, filled.drafts())
 }
 
 // The draft is for the same frame as before, and isn't empty if that's a new one.

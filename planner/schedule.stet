@@ -25,9 +25,9 @@ pub fn fill_frames(format: Format, items: [Item], take cutters: List<Cutter>) ->
   }
 
   claim if result is some(drafts) {
-    sequence.keep_the_rules(format, items, drafts)
+    sequence.are_valid(format, items, drafts)
       and sequence.carry_all(items, limits_of(format), drafts)
-      and sequence.follow_on([], drafts)
+      and sequence.resume_after([], drafts)
       and every draft in drafts { sequence.starts_afresh(items, limits_of(format), draft) }
   }
 
@@ -37,7 +37,7 @@ pub fn fill_frames(format: Format, items: [Item], take cutters: List<Cutter>) ->
   while heads.unfinished > 0 {
     invariant agree(cutters, heads, items, limits) and same_items(old cutters, cutters)
     invariant every draft in drafts { sequence.starts_afresh(items, limits, draft) }
-    invariant sequence.keep_the_rules(format, items, drafts) and sequence.follow_on([], drafts)
+    invariant sequence.are_valid(format, items, drafts) and sequence.resume_after([], drafts)
 
     // So whichever part is cut next, the drafts stay in order.
     invariant every draft in drafts { precede_the_rest(draft.parts, cutters, heads, items) }

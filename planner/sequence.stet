@@ -72,12 +72,12 @@ pub spec fn weight_of(drafts: [Draft], item: Int) -> Int {
   drafts.sum(draft => weight_in(draft.parts, item))
 }
 
-// Each part starts where its item's parts in the earlier frames left off, counting those of the
-// past, which are a queue's earlier takes.
-pub spec fn follow_on(past: [Draft], drafts: [Draft]) -> Bool {
+// Each part starts where its item left off, in the drafts before it or in the earlier ones, which
+// are those of a queue's earlier takes.
+pub spec fn resume_after(earlier: [Draft], drafts: [Draft]) -> Bool {
   every at, draft in drafts {
     every part in draft.parts {
-      part.start == weight_of(past, part.item) + weight_of(drafts[..at], part.item)
+      part.start == weight_of(earlier, part.item) + weight_of(drafts[..at], part.item)
     }
   }
 }
@@ -98,16 +98,17 @@ pub spec fn carry_all(items: [Item], limits: Limits, drafts: [Draft]) -> Bool {
   }
 }
 
-pub spec fn keep_the_rules(format: Format, items: [Item], drafts: [Draft]) -> Bool {
+// Frames that are laid out from valid drafts keep the rules in rules.stet, as outcome.stet shows.
+pub spec fn are_valid(format: Format, items: [Item], drafts: [Draft]) -> Bool {
   (every draft in drafts { is_sound(format, items, draft) })
     and are_in_order(items, drafts)
     and leave_no_holes(drafts)
 }
 
-// The drafts keep the rules if this one comes next.
+// The drafts are still valid if this one comes next.
 pub proof fn one_more(format: Format, items: [Item], drafts: [Draft], next: Draft) {
-  require keep_the_rules(format, items, drafts), is_sound(format, items, next)
+  require are_valid(format, items, drafts), is_sound(format, items, next)
   require every draft in drafts { comes_before(items, draft.parts, next.parts) }
   require every part in next.parts { part.start == weight_of(drafts, part.item) }
-  claim keep_the_rules(format, items, drafts + [next])
+  claim are_valid(format, items, drafts + [next])
 }

@@ -1,4 +1,4 @@
-// The terms in which backlog.stet says that its slots agree with the queue's past.
+// The terms in which backlog.stet says that a backlog agrees with the queue's past.
 part of backlog
 
 // Each slot is right about its own item.
@@ -35,7 +35,7 @@ spec fn is_current(each: Cutter, past: Past) -> Bool {
 // The take has been filled from this backlog, after the past, and no split has been undone yet.
 spec fn Backlog.is_partway_through(self, past: Past, filled: Take) -> Bool {
   @tracks(past.after(filled.drafts()))
-    and sequence.follow_on(past.drafts, filled.drafts())
+    and sequence.resume_after(past.drafts, filled.drafts())
     and filled.suits(past.format, filled.top_up?.used)
     and every draft in filled.new_frames {
       sequence.starts_afresh(past.items, past.limits(), draft)
@@ -50,23 +50,23 @@ pub proof fn has_weight(drafts: [Draft], item: Int) {
   }
 }
 
-pub proof fn offer_changes_nothing(backlog: Backlog, before: Past, item: Item) {
-  require backlog.tracks(before)
-  claim backlog.tracks(before.offering(item))
+pub proof fn offer_changes_nothing(backlog: Backlog, past: Past, item: Item) {
+  require backlog.tracks(past)
+  claim backlog.tracks(past.offering(item))
 
-  now = before.offering(item)
-  past.offer_changes_nothing(before, item)
+  now = past.offering(item)
+  offer_keeps_it_valid(past, item)
 
   prove schedule.agree(backlog.cutters, backlog.heads, now.items, now.limits())
   prove backlog.agrees_with(now)
 }
 
-// Undoing splits changes no item's weight, so the slots are still right.
-proof fn joining_changes_nothing(backlog: Backlog, start: Past, filled: [Draft], joined: [Draft]) {
-  spec before = start.after(filled)
-  spec now = start.after(joined)
+// Undoing splits changes no item's weight, so the backlog is still right.
+proof fn joining_changes_nothing(backlog: Backlog, past: Past, filled: [Draft], joined: [Draft]) {
+  spec before = past.after(filled)
+  spec now = past.after(joined)
 
-  require backlog.tracks(before), now.keeps_the_rules()
+  require backlog.tracks(before), now.is_valid()
   require every item: Size { weight_of(joined, item) == weight_of(filled, item) }
 
   claim backlog.tracks(now)
@@ -88,7 +88,7 @@ proof fn joining_changes_nothing(backlog: Backlog, start: Past, filled: [Draft],
   prove account_for(backlog.cutters, now)
 }
 
-// What the slots say about the past.
+// What the backlog says about the past.
 pub proof fn knows_what_waits(backlog: Backlog, past: Past) {
   require backlog.tracks(past)
   claim every index in 0..past.items.size {

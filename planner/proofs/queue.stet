@@ -6,12 +6,12 @@ spec fn traffic_of(past: Past, sent: [Piece]) -> Traffic {
   Traffic { items: past.items, accepted: past.accepted, sent }
 }
 
-spec fn is_consistent(slots: Backlog, past: Past, sent: [Piece]) -> Bool {
-  slots.tracks(past) and carry_the_same(sent, outcome.parts_of(past.drafts))
+spec fn is_consistent(backlog: Backlog, past: Past, sent: [Piece]) -> Bool {
+  backlog.tracks(past) and carry_the_same(sent, outcome.parts_of(past.drafts))
 }
 
-proof fn traffic_keeps_the_rules(slots: Backlog, past: Past, sent: [Piece]) {
-  require is_consistent(slots, past, sent)
+proof fn traffic_keeps_the_rules(backlog: Backlog, past: Past, sent: [Piece]) {
+  require is_consistent(backlog, past, sent)
 
   spec traffic = traffic_of(past, sent)
   claim traffic.sends_bytes_once()
@@ -21,22 +21,22 @@ proof fn traffic_keeps_the_rules(slots: Backlog, past: Past, sent: [Piece]) {
   }
 
   claim rules.has_fewest_small_fragments(past.format, past.items, sent)
-  claim traffic.waiting_items() == slots.heads.unfinished and traffic.waiting_bytes() >= 0
+  claim traffic.waiting_items() == backlog.heads.unfinished and traffic.waiting_bytes() >= 0
 
-  outcome.keeps_them_so_far(past.format, past.items, past.drafts, sent)
-  backlog.knows_what_waits(slots, past)
+  outcome.pieces_so_far_are_right(past.format, past.items, past.drafts, sent)
+  knows_what_waits(backlog, past)
   prove every index in 0..past.items.size {
     traffic.is_waiting(index) == past.is_waiting(index) and traffic.bytes_to_go(index) >= 0
   }
 }
 
-proof fn offer_adds_no_bytes(slots: Backlog, past: Past, sent: [Piece], item: Item) {
-  require is_consistent(slots, past, sent)
-  claim is_consistent(slots, past.offering(item), sent)
+proof fn offer_adds_no_bytes(backlog: Backlog, past: Past, sent: [Piece], item: Item) {
+  require is_consistent(backlog, past, sent)
+  claim is_consistent(backlog, past.offering(item), sent)
   claim traffic_of(past.offering(item), sent).waiting_bytes()
     == traffic_of(past, sent).waiting_bytes()
 
-  backlog.offer_changes_nothing(slots, past, item)
+  offer_changes_nothing(backlog, past, item)
   (before, now) = (traffic_of(past, sent), traffic_of(past.offering(item), sent))
   sum_same(
     range_list(0, past.items.size),
@@ -45,14 +45,16 @@ proof fn offer_adds_no_bytes(slots: Backlog, past: Past, sent: [Piece], item: It
   )
 }
 
-proof fn accepting_adds_its_bytes(slots: Backlog, past: Past, sent: [Piece], number: Int) {
-  require is_consistent(slots, past, sent), 0 <= number < past.items.size, not past.accepted[number]
+proof fn accepting_adds_its_bytes(backlog: Backlog, past: Past, sent: [Piece], number: Int) {
+  require is_consistent(backlog, past, sent),
+    0 <= number < past.items.size,
+    not past.accepted[number]
 
   spec before = traffic_of(past, sent)
   spec now = traffic_of(past.accepting(number), sent)
   claim now.waiting_bytes() == before.waiting_bytes() + past.items[number].size
 
-  traffic_keeps_the_rules(slots, past, sent)
+  traffic_keeps_the_rules(backlog, past, sent)
   sum_differs_at(
     range_list(0, past.items.size),
     number,
@@ -62,7 +64,7 @@ proof fn accepting_adds_its_bytes(slots: Backlog, past: Past, sent: [Piece], num
 }
 
 proof fn take_counts_its_bytes(
-  slots: Backlog,
+  backlog: Backlog,
   past: Past,
   sent: [Piece],
   drafts: [Draft],
@@ -70,16 +72,16 @@ proof fn take_counts_its_bytes(
 ) {
   spec pieces = rules.as_sent(plan)
 
-  require slots.tracks(past.after(drafts)), carry_the_same(sent, outcome.parts_of(past.drafts))
+  require backlog.tracks(past.after(drafts)), carry_the_same(sent, outcome.parts_of(past.drafts))
   require carry_the_same(pieces, outcome.parts_of(drafts))
 
   spec now = traffic_of(past.after(drafts), sent + pieces)
-  claim is_consistent(slots, past.after(drafts), sent + pieces)
+  claim is_consistent(backlog, past.after(drafts), sent + pieces)
   claim now.waiting_bytes() >= 0
   claim now.waiting_bytes()
     == traffic_of(past, sent).waiting_bytes() - pieces.sum(piece => piece.end - piece.start)
 
-  traffic_keeps_the_rules(slots, past.after(drafts), sent + pieces)
+  traffic_keeps_the_rules(backlog, past.after(drafts), sent + pieces)
   pieces_lessen_the_bytes(traffic_of(past, sent), pieces)
 }
 

@@ -54,48 +54,49 @@ spec fn have_same_shape(before: [Draft], after: [Draft]) -> Bool {
 proof fn comes_next(
   format: Format,
   items: [Item],
-  past: [Draft],
+  earlier: [Draft],
   drafts: [Draft],
   unsettled: [Draft],
   draft: Draft,
 ) {
-  require sequence.keep_the_rules(format, items, past + drafts), sequence.follow_on(past, drafts)
+  require sequence.are_valid(format, items, earlier + drafts),
+    sequence.resume_after(earlier, drafts)
   require unsettled.size < drafts.size, identical(unsettled, drafts[..unsettled.size])
   require identical(draft, drafts[unsettled.size])
-  claim sequence.is_sound(format, items, draft) and sequence.end_within(draft.parts, past + drafts)
-  claim every waiting in past + unsettled { comes_before(items, waiting.parts, draft.parts) }
-  claim every part in draft.parts { part.start == weight_of(past + unsettled, part.item) }
+  claim sequence.is_sound(format, items, draft)
+    and sequence.end_within(draft.parts, earlier + drafts)
+  claim every waiting in earlier + unsettled { comes_before(items, waiting.parts, draft.parts) }
+  claim every part in draft.parts { part.start == weight_of(earlier + unsettled, part.item) }
 
-  all = past + drafts
-  prove identical(draft, all[past.size + unsettled.size])
-  prove every at, waiting in past + unsettled { identical(waiting, all[at]) }
+  all = earlier + drafts
+  prove identical(draft, all[earlier.size + unsettled.size])
+  prove every at, waiting in earlier + unsettled { identical(waiting, all[at]) }
 }
 
-// Turned round and put after the past, the settled drafts keep the rules that the first ones did.
-proof fn keep_the_rules_in_turn(
+// Turned round and put after the earlier ones, the settled drafts are still valid.
+proof fn stay_valid_when_reversed(
   format: Format,
   items: [Item],
-  past: [Draft],
+  earlier: [Draft],
   drafts: [Draft],
   backward: [Draft],
   settled: [Draft],
 ) {
-  require sequence.keep_the_rules(format, items, past + drafts),
-    are_settled(format, items, backward)
+  require sequence.are_valid(format, items, earlier + drafts), are_settled(format, items, backward)
   require identical(settled, backward.reversed())
-  require every waiting in past { precede_all(items, waiting.parts, backward) }
-  require every done in backward { sequence.end_within(done.parts, past + drafts) }
+  require every waiting in earlier { precede_all(items, waiting.parts, backward) }
+  require every done in backward { sequence.end_within(done.parts, earlier + drafts) }
   require every item: Size { weight_of(backward, item) == weight_of(drafts, item) }
-  claim sequence.keep_the_rules(format, items, past + settled)
+  claim sequence.are_valid(format, items, earlier + settled)
   claim every item: Size { weight_of(settled, item) == weight_of(drafts, item) }
 
   prove every item: Size { weight_of(settled, item) == weight_of(backward, item) }
-  prove every draft in past {
+  prove every draft in earlier {
     every later in settled { comes_before(items, draft.parts, later.parts) }
   }
 
   prove every item: Size {
-    weight_of(past + settled, item) == weight_of(past + drafts, item)
+    weight_of(earlier + settled, item) == weight_of(earlier + drafts, item)
   }
 }
 
