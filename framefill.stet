@@ -25,6 +25,13 @@ part queue, planner/proofs/queue
 
 pub type PositiveSize = Size where it >= 1
 
+// The code and the planner's proofs always use these names. If a `proved require` reached either
+// call, even through a type's `where`, Stet would refuse `must not panic` in a program that imports
+// the package, which test/importer.sh would catch. The claims that callers rely on spell the calls
+// out, so that a slip here can't change what they promise.
+internal const most_bytes = Int.max_value()
+internal const largest_size = Size.largest()
+
 // How frames are laid out. Each piece is a header, then its payload, then padding.
 pub data Format {
   // The room for pieces in one frame. If a frame has a header of its own, subtract that first.
@@ -87,8 +94,6 @@ pub data Piece {
 
 // How many bytes of payload the piece carries.
 pub fn Piece.size(self) -> Size { @end - @start }
-
-internal const most_bytes = Int.max_value()
 
 // What the bytes of a frame, or of a whole plan, are spent on. Each is counted in one field.
 pub data Usage { payload: Int, headers: Int, padding: Int, unused: Int }

@@ -104,7 +104,7 @@ pub fn Queue.add(edit self, item: Item) -> ignorable Size fails PackError {
   }
 
   number = @next_number
-  if number == Size.largest() { fail :too_large }
+  if number == largest_size { fail :too_large }
   @next_number += 1
   proof offer_adds_no_bytes(@backlog, @past, @sent, item)
   @past = proof_only(@past.offering(item))

@@ -1,6 +1,6 @@
 // Chooses among a row of items by the room that they need. Heads has one chooser for all of its
 // items and Urgent has another, so this is the one place that says how a gap is given out.
-import ./cutter { largest_size }
+import ../framefill { largest_size }
 import ./needs { Needs, absent }
 
 // The room that each item needs for all that it has left, and for its shortest piece.

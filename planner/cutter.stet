@@ -1,13 +1,11 @@
 // Cuts pieces off the front of one item, at its split points and with as few small fragments as
 // those allow.
-import ../framefill { Format, Item, Misfit, PositiveSize }
+import ../framefill { Format, Item, Misfit, PositiveSize, largest_size }
 import ../rules
 import ./cuts
 import ./draft { Part }
 import ./grid
 import ./stops { Stop }
-
-pub const largest_size = Size.largest()
 
 // A fragment is small if it's under min_fragment, and no piece can be over max_payload.
 pub data Limits { min_fragment: PositiveSize, max_payload: Int }

@@ -1,7 +1,7 @@
 // Keeps track of which items may be sent next, and finds one for a gap.
-import ../framefill { Item }
+import ../framefill { Item, largest_size }
 import ./chooser { Chooser }
-import ./cutter { Cutter, Limits, largest_size }
+import ./cutter { Cutter, Limits }
 import ./urgent { Urgent }
 
 part proofs/heads

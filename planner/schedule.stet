@@ -3,7 +3,7 @@
 // Each frame starts with the earliest item that isn't finished, so a large item isn't held up by a
 // flow of small ones. The gap after it goes to whichever streams can use it. In both choices,
 // urgent items come first.
-import ../framefill { Format, Item }
+import ../framefill { Format, Item, largest_size, most_bytes }
 import ../rules
 import ./cuts
 import ./cutter { Cutter, Limits, are_ready, limits_of }
@@ -18,10 +18,9 @@ part proofs/schedule
 pub fn fill_frames(format: Format, items: [Item], take cutters: List<Cutter>) -> List<Draft>? {
   proved require are_ready(cutters, items, limits_of(format))
   claim if result is some(drafts) {
-    drafts.size <= rules.most_frames(format, items)
-      and drafts.size * format.capacity <= Int.max_value()
+    drafts.size <= rules.most_frames(format, items) and drafts.size * format.capacity <= most_bytes
   } else {
-    rules.most_frames(format, items) * format.capacity > Int.max_value()
+    rules.most_frames(format, items) * format.capacity > most_bytes
   }
 
   claim if result is some(drafts) {
@@ -32,7 +31,7 @@ pub fn fill_frames(format: Format, items: [Item], take cutters: List<Cutter>) ->
   }
 
   limits = Limits.of(format)
-  most_countable = Int.max_value() / format.capacity
+  most_countable = most_bytes / format.capacity
   var drafts = List<Draft>(), heads = Heads(cutters, items, limits)
   while heads.unfinished > 0 {
     invariant agree(cutters, heads, items, limits) and same_items(old cutters, cutters)
@@ -143,7 +142,7 @@ pub fn fill_frame(
     // Each pass adds a part, and the work that there was at the start limits how many there can be.
     invariant draft.parts.size
       <= work.left(items, limits, earlier, []) - work.left(items, limits, earlier, draft.parts)
-    decreases Size.largest() - draft.parts.size
+    decreases largest_size - draft.parts.size
 
     prove every part in draft.parts { part.item != cutters[index].item }
     part = next_part(items, limits, edit cutters, edit heads, index, draft.room())
