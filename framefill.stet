@@ -1,6 +1,9 @@
 // Plans how to pack items, such as messages or records, into frames of a fixed capacity, such as
 // packets or pages, where each piece of an item costs a header.
 //
+// `pack` and `pack_what_fits` plan a whole list at once. For items that arrive over time, a `Queue`
+// gives a few frames at a time, and can top up a frame that's partly filled.
+//
 // It works on sizes alone. The caller keeps the bytes, and writes them where the plan says.
 
 pub module

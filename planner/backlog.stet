@@ -1,7 +1,7 @@
 // The items that are waiting in a queue.
 import ../framefill { Format, Item, most_bytes }
 import ./cutter { Cutter, Limits }
-import ./draft { Draft }
+import ./draft { Draft, aligned_capacity }
 import ./heads { Heads }
 import ./past { Past, offer_keeps_it_valid }
 import ./rejoin
@@ -158,7 +158,7 @@ fn Backlog.trade_top_up_for_a_frame(
 
 fn Backlog.fill_frame(edit self, format: Format, past: ProofOnly<Past>, used: Size) -> Draft {
   proved require @tracks(past) and format == past.format
-  proved require used <= format.capacity - format.capacity % format.alignment
+  proved require used <= aligned_capacity(format)
   claim @tracks(past.after([result])) and result.used == used
   claim every part in result.parts { part.start == weight_of(past.drafts, part.item) }
   claim if used == 0 and old @heads.unfinished > 0 {

@@ -3,7 +3,7 @@
 import ../framefill { Format, Item, Misfit, PositiveSize, largest_size }
 import ../rules
 import ./cuts
-import ./draft { Part }
+import ./draft { Part, aligned_capacity }
 import ./grid
 import ./stops { Stop }
 
@@ -17,7 +17,7 @@ pub data Limits { min_fragment: PositiveSize, max_payload: Int }
 pub spec fn limits_of(format: Format) -> Limits {
   Limits {
     min_fragment: max(format.min_fragment else format.header_size, 1),
-    max_payload: format.capacity - format.capacity % format.alignment - format.header_size,
+    max_payload: aligned_capacity(format) - format.header_size,
   }
 }
 
@@ -134,6 +134,8 @@ pub fn Cutter.new(index: Size, item: Item, limits: Limits) -> Cutter fails Misfi
     :nowhere => :grid(max(item.size, 1))
     :anywhere => :grid(1)
     :multiples_of(step) => :grid(step)
+    // A list of stops needs two different ends, and an empty item has only one. It has nowhere to
+    // be split anyway, so any grid will do, and the test below finds out if its header can't fit.
     :at(_) if item.size == 0 => :grid(1)
     :at(listed) => :listed(stops.list(index, item, listed, limits))
   }

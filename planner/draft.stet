@@ -7,6 +7,12 @@ pub data Part { item: Size, start: Size, end: Size } where start <= end
 
 pub fn Part.size(self) -> Size { @end - @start }
 
+// The last aligned offset in a frame, which no padded piece can go past. Proofs use this in place
+// of `Format.usable_size`, for the reason that's given at `limits_of` in cutter.stet.
+pub spec fn aligned_capacity(format: Format) -> Int {
+  format.capacity - format.capacity % format.alignment
+}
+
 pub spec fn space_for(format: Format, parts: [Part]) -> Int {
   parts.sum(part => rules.padded_size(format, part.end - part.start))
 }
@@ -20,10 +26,10 @@ pub type Draft {
 }
   claim @free % @format.alignment == 0
   claim rules.first_offset(@format, @used) + space_for(@format, @parts) + @free
-    == @format.capacity - @format.capacity % @format.alignment
+    == aligned_capacity(@format)
 
 pub fn Draft.new(format: Format, used: Size) -> Draft {
-  proved require used <= format.capacity - format.capacity % format.alignment
+  proved require used <= aligned_capacity(format)
 
   Draft { format, used, parts: [], free: format.usable_size() - used.round_up(format.alignment) }
 }

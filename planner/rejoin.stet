@@ -68,13 +68,13 @@ pub fn undo_needless_splits(
 
     decreases filled.new_frames.size
 
-    spec before = earlier + filled.drafts()
+    spec preceding = earlier + filled.drafts()
     proof comes_next(format, items, earlier, drafts, filled.drafts(), draft)
     kept = settle(
       format,
       items,
       proof_only(all),
-      proof_only(before),
+      proof_only(preceding),
       draft,
       edit settled,
       edit next_fragment,

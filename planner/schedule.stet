@@ -7,7 +7,7 @@ import ../framefill { Format, Item, largest_size, most_bytes }
 import ../rules
 import ./cuts
 import ./cutter { Cutter, Limits, are_ready, limits_of }
-import ./draft { Draft, Part }
+import ./draft { Draft, Part, aligned_capacity }
 import ./heads { Heads }
 import ./sequence { all_precede, weight_in, weight_of }
 import ./work
@@ -86,7 +86,7 @@ pub fn fill_frame(
   used: Size,
 ) -> Draft {
   proved require limits == limits_of(format) and agree(cutters, heads, items, limits)
-  proved require used <= format.capacity - format.capacity % format.alignment
+  proved require used <= aligned_capacity(format)
   proved require every draft in earlier { precede_the_rest(draft.parts, cutters, heads, items) }
   proved require every at, cutter in cutters {
     weight_of(earlier, cutter.item) == progress(cutters, heads, items, at)
