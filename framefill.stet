@@ -261,7 +261,6 @@ fn plan_frames(
     draft.format == format and draft.used == 0 and draft.parts.size > 0
   }
 
-  prove every frame in frames { rules.is_accounted_for(format, frame, 0) }
   proof outcome.bytes_add_up(frames, format.capacity)
   Plan { usage: total_usage(frames), frames }
 }

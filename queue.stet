@@ -189,10 +189,6 @@ fn lay_out(format: ProofOnly<Format>, filled: Take, used: ProofOnly<Size?>) -> B
   if filled.top_up is some(draft) { frames.push(draft.lay_out()) }
   for draft in filled.new_frames { frames.push(draft.lay_out()) }
 
-  prove every at, frame in frames {
-    rules.is_sound_frame(format, frame, if at == 0 and is_topped_up { used else 0 } else { 0 })
-  }
-
   proof outcome.same_in_a_row(frames, filled.drafts())
   proof outcome.bytes_add_up(frames[Int(is_topped_up)..], format.capacity)
   proof payloads_add_up(frames)

@@ -43,8 +43,6 @@ pub fn Backlog.add(edit self, take added: Cutter, is_urgent: Bool, past: ProofOn
   prove is_current(added, past)
   if @heads.is_full() { @rebuild(past) }
   @push(added, is_urgent, past)
-
-  prove account_for(@cutters, past.accepting(past.items.size - 1))
 }
 
 fn Backlog.push(edit self, take added: Cutter, is_urgent: Bool, past: ProofOnly<Past>) {

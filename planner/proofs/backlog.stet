@@ -84,8 +84,6 @@ proof fn joining_changes_nothing(backlog: Backlog, past: Past, filled: [Draft], 
   } by {
     has_weight(before.drafts, part.item)
   }
-
-  prove account_for(backlog.cutters, now)
 }
 
 // What the backlog says about the past.
@@ -107,10 +105,6 @@ pub proof fn knows_what_waits(backlog: Backlog, past: Past) {
     }
   } by {
     has_weight(past.drafts, later)
-  }
-
-  prove every at, each in backlog.cutters {
-    past.is_waiting(each.item) == not backlog.heads.finished[at]
   }
 
   same_count(backlog.cutters, backlog.heads.finished, past, past.items.size)

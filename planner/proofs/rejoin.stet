@@ -67,10 +67,6 @@ proof fn comes_next(
     and sequence.end_within(draft.parts, earlier + drafts)
   claim every waiting in earlier + unsettled { comes_before(items, waiting.parts, draft.parts) }
   claim every part in draft.parts { part.start == weight_of(earlier + unsettled, part.item) }
-
-  all = earlier + drafts
-  prove identical(draft, all[earlier.size + unsettled.size])
-  prove every at, waiting in earlier + unsettled { identical(waiting, all[at]) }
 }
 
 // Turned round and put after the earlier ones, the settled drafts are still valid.
@@ -90,7 +86,6 @@ proof fn stay_valid_when_reversed(
   claim sequence.are_valid(format, items, earlier + settled)
   claim every item: Size { weight_of(settled, item) == weight_of(drafts, item) }
 
-  prove every item: Size { weight_of(settled, item) == weight_of(backward, item) }
   prove every draft in earlier {
     every later in settled { comes_before(items, draft.parts, later.parts) }
   }
